@@ -1,0 +1,36 @@
+// Takes a double apart.
+//
+// Every finite double is a whole number of units, where a unit is 2^-1074, the smallest subnormal.
+// That number is its significand, shifted left by its position.
+
+pub const fraction_bits = 52
+pub const significand_bits = fraction_bits + 1
+pub const sign_bit: u64 = 1 << 63
+
+// The position of the largest finite doubles.
+pub const max_position = 2045
+
+const implicit_bit: u64 = 1 << fraction_bits
+const non_finite_exponent = 0x7ff
+
+pub type Significand = u64 where it < 1 << significand_bits
+
+// The top twelve bits of a double, which are its sign and its biased exponent.
+pub type Head = Int where 0 <= it < 1 << 12
+
+pub fn head_of(value: F64) -> Head { Int(value.bits() >> fraction_bits) }
+
+pub fn significand_of(value: F64) -> Significand {
+  bits = value.bits()
+
+  // Zeros and subnormals have no implicit bit, and only they are less than it. Taking the smaller
+  // number needs no branch.
+  min(bits & ~sign_bit, (bits & (implicit_bit - 1)) | implicit_bit)
+}
+
+pub fn is_negative(head: Head) -> Bool { head > non_finite_exponent }
+
+pub fn is_finite(head: Head) -> Bool { (head & non_finite_exponent) != non_finite_exponent }
+
+// Subnormals, whose exponent is 0, are as far apart as the doubles whose exponent is 1.
+pub fn position_of(head: Head) -> Int { max(head & non_finite_exponent, 1) - 1 }
