@@ -11,3 +11,7 @@
 4. No limb ever overflows, however long its carries have waited.
 5. A NaN, or infinities of both signs, make the total NaN. Otherwise an infinity is the total.
 6. Adding a value allocates nothing, and a hundred million take no more than a second or two.
+
+## Other rules
+- A row of limbs has a fixed size, with room for 2^75 times the largest double. Only merging a sum
+  with its own copy over and over can pass that, and then it panics, and never wraps.

@@ -1,0 +1,91 @@
+import big { Integer }
+import sim
+import tasks
+
+const max_addend = (1 << 53) - 1
+
+fn Limbs.integer(self) -> Integer {
+  var total = Integer.from_int(0)
+  for at, limb in @row { total = total.add(Integer.from_int(limb).shl(32 * at)) }
+  total
+}
+
+fn repeated(addend: Addend, shift: Shift, times: Int) -> Limbs {
+  var limbs = Limbs.zero()
+  for _ in 0..times { limbs.add(addend, shift) }
+  limbs
+}
+
+type Step = add(Addend, Shift) | settle | negate | save | merge_saved
+
+fn after(take limbs: Limbs, step: Step, saved: Limbs) -> Limbs {
+  match step {
+    :add(addend, shift) => limbs.add(addend, shift)
+    :settle => limbs.settle()
+    :negate => limbs.negate()
+    :save => {}
+    :merge_saved => limbs.merge(saved)
+  }
+
+  limbs
+}
+
+test "limbs agree with a big integer, and panic once it's out of range" (steps: List<Step>) {
+  var limbs = Limbs.zero(), saved = Limbs.zero()
+  for step in steps {
+    before = limbs.integer()
+    expected = match step {
+      :add(addend, shift) => before.add(Integer.from_int(addend).shl(shift))
+      :settle | :save => before
+      :negate => before.neg()
+      :merge_saved => before.add(saved.integer())
+    }
+
+    if not (expected.shr(2112).to_int() is some(high) and -1 << 61 <= high <= 1 << 61) {
+      sim.allow_panics(1)
+      expect tasks.isolated(
+        () => after(after(limbs, step, saved), :settle, saved)
+      ) fails tasks.StopReport { .. }
+      return
+    }
+
+    limbs = after(limbs, step, saved)
+    if step is :save { saved = limbs }
+    if step is :settle { expect limbs.row[..top].all(limb => 0 <= limb < 1 << 32) }
+    expect limbs.integer() == expected
+  }
+}
+
+// At an offset of 31 bits, nearly all of an addend lands in one limb.
+test "carries are settled before the largest addends can overflow a limb" {
+  addend = each(max_addend, -max_addend)
+  shift = each(0, 31, 1055, 2079)
+  times = each(2047, 2048, 2049, 10_000)
+  expected = Integer.from_int(addend).shl(shift).mul_int(times)
+  expect repeated(addend, shift, times).integer() == expected
+}
+
+test "rows that are as full as they can get still merge, negate and take more" {
+  addend = each(max_addend, -max_addend)
+  full = repeated(addend, 31, 2 * max_pending)
+  var limbs = copy full
+  limbs.merge(full)
+  for _ in 0..max_pending { limbs.add(addend, 31) }
+  limbs.negate()
+  limbs.add(-addend, 31)
+  expect limbs.integer() == Integer.from_int(-addend).shl(31).mul_int(5 * max_pending + 1)
+}
+
+fn largest_double_doubled(addend: Addend, times: Size) -> Limbs {
+  var limbs = repeated(addend, 2045, 1)
+  for _ in 0..times { limbs.merge(copy limbs) }
+  limbs
+}
+
+test "there's room for 2^75 of the largest double, and beyond that it panics" {
+  addend = each(max_addend, -max_addend)
+  expect largest_double_doubled(addend, 75).integer() == Integer.from_int(addend).shl(2045 + 75)
+
+  sim.allow_panics(1)
+  expect tasks.isolated(() => largest_double_doubled(addend, 76)) fails tasks.StopReport { .. }
+}
