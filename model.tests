@@ -2,6 +2,25 @@
 
 import big { Integer }
 
+pub fn sum(values: [F64]) -> F64 {
+  has_plus = values.any(value => value == F64.infinity())
+  has_minus = values.any(value => value == -F64.infinity())
+  if values.any(value => value.is_nan()) or (has_plus and has_minus) { return F64.nan() }
+  if has_plus { return F64.infinity() }
+  if has_minus { return -F64.infinity() }
+
+  var total = Integer.from_int(0)
+  for value in values { total = total.add(units_in(value)) }
+  rounded(total)
+}
+
+// Returns a finite value times 2^1074, without looking at its bits.
+fn units_in(value: F64) -> Integer {
+  (fraction, exponent) = value.frexp()
+  whole = Integer.from_float(fraction.ldexp(53)) else panic("the value is finite")
+  whole.shl(exponent + 1074).shr(53)
+}
+
 // Rounds a number of units of 2^-1074, by a long division.
 pub fn rounded(units: Integer) -> F64 {
   if units.is_zero() { return 0.0 }

@@ -1,0 +1,104 @@
+import random
+import ./model
+import ./samples { Mix }
+
+const infinity = F64.infinity()
+const largest = F64.max_value()
+const smallest = 5e-324
+
+fn one_by_one(values: [F64]) -> Accumulator {
+  var sum = Accumulator.new()
+  for value in values { sum.add(value) }
+  sum
+}
+
+fn total_of(values: [F64]) -> F64 { one_by_one(values).total() }
+
+test "it rounds once" {
+  expect total_of([0.1; 10]) == 1.0
+  expect total_of([0.1, 0.2, -0.3]) == 2.7755575615628914e-17
+  expect total_of([9007199254740992.0, 1.0]) == 9007199254740992.0
+  expect total_of([9007199254740994.0, 1.0]) == 9007199254740996.0
+  expect total_of([9007199254740992.0, 1.0, smallest]) == 9007199254740994.0
+}
+
+test "subnormals and huge terms that cancel lose nothing" {
+  expect total_of([1e100, 1.0, -1e100]) == 1.0
+  expect total_of([largest, largest, smallest, -largest, -largest]) == smallest
+  expect total_of([largest, largest, -largest]) == largest
+  expect total_of([smallest, smallest, smallest]) == 1.5e-323
+}
+
+test "a sum of zero is +0" {
+  expect total_of([]).bits() == 0
+  expect total_of([-0.0, -0.0]).bits() == 0
+  expect total_of([-1.5, 1.5]).bits() == 0
+}
+
+test "infinities and NaN follow the stated rule" {
+  expect total_of([1.0, F64.nan(), infinity]).is_nan()
+  expect total_of([infinity, 1.0, -infinity]).is_nan()
+  expect total_of([infinity, infinity, -1.0]) == infinity
+  expect total_of([largest, largest]) == infinity
+  expect total_of([largest, largest, -infinity]) == -infinity
+}
+
+const odd_values = [0.0, -0.0, smallest, largest, -largest, infinity, -infinity, F64.nan()]
+
+test "any three odd values agree with the model, however they're split" {
+  for a in odd_values {
+    for b in odd_values {
+      for c in odd_values {
+        expected = model.sum([a, b, c]).bits()
+        expect total_of([a, b, c]).bits() == expected
+
+        var merged = one_by_one([a]), subtracted = one_by_one([a])
+        merged.merge(one_by_one([b, c]))
+        subtracted.subtract(one_by_one([-b, -c]))
+        expect merged.total().bits() == expected
+        expect subtracted.total().bits() == expected
+      }
+    }
+  }
+}
+
+// The processor also rounds a sum of two once. Adding 0 turns its -0 into +0.
+test "a sum of two is the processor's" (mix: Mix, seed: Int) {
+  for pair in samples.values(mix, 200, seed).chunks(2) {
+    expect total_of(pair).bits() == (pair[0] + pair[1] + 0.0).bits()
+  }
+}
+
+test "any values agree with the model" (values: List<F64>) {
+  expect total_of(values).bits() == model.sum(values).bits()
+}
+
+test "order and sharing change no bit" (mix: Mix, count: u8, seed: Int) {
+  var values = samples.values(mix, count, seed), rng = random.new(seed)
+  expected = model.sum(values)
+
+  rng.shuffle(edit values)
+  var shares = List.filled(1 + rng.below(9), Accumulator.new())
+  for value in values { shares[rng.below(shares.size)].add(value) }
+
+  // The shares are merged in a random tree.
+  while shares.size > 1 {
+    share = shares.swap_remove(rng.below(shares.size))
+    shares[rng.below(shares.size)].merge(share)
+  }
+
+  expect shares[0].total().bits() == expected.bits()
+}
+
+test "a long run of values agrees with the model" {
+  values = samples.values(each(Mix.all), 10_000, 1)
+  expect total_of(values).bits() == model.sum(values).bits()
+}
+
+test "subtracting finds a leak that neither total shows" {
+  before = one_by_one([1e25, 3e24, 7.0])
+  var after = one_by_one([3e24, 6.75, 1e25])
+  expect after.total() == before.total()
+  after.subtract(before)
+  expect after.total() == -0.25
+}

@@ -1,0 +1,36 @@
+// The rule for infinities and NaN, which limbs can't hold.
+
+// What a value or a sum is. A sum of finite values is `finite`, even if it will round to infinity.
+pub type Kind = finite | plus_infinity | minus_infinity | nan
+
+pub fn kind_of(value: F64) -> Kind {
+  if value.is_finite() { return :finite }
+  if value.is_nan() { return :nan }
+  if value > 0.0 { :plus_infinity } else { :minus_infinity }
+}
+
+pub table kind_of_sum(a: Kind, b: Kind) -> Kind {
+  :finite         | _               => b
+  _               | :finite         => a
+  :plus_infinity  | :plus_infinity  => :plus_infinity
+  :minus_infinity | :minus_infinity => :minus_infinity
+  _               | _               => :nan
+}
+
+pub table kind_of_negation(kind: Kind) -> Kind {
+  :plus_infinity  => :minus_infinity
+  :minus_infinity => :plus_infinity
+  :finite or :nan => kind
+}
+
+// Neither order nor grouping matters.
+claim every a: Kind, b: Kind { kind_of_sum(a, b) == kind_of_sum(b, a) }
+
+claim every a: Kind, b: Kind, c: Kind {
+  kind_of_sum(kind_of_sum(a, b), c) == kind_of_sum(a, kind_of_sum(b, c))
+}
+
+// A value that isn't finite can never be hidden by what's added later.
+claim every a: Kind, b: Kind {
+  (kind_of_sum(a, b) == :finite) == (a == :finite and b == :finite)
+}
