@@ -3,10 +3,18 @@
 
 pub module
 
+import hint
+import ./bins { Bins }
 import ./doubles
 import ./kind { Kind, kind_of, kind_of_negation, kind_of_sum }
 import ./limbs { Limbs }
 import ./rounding
+
+// For fewer values than this, clearing and reading the bins takes more time than they save.
+const min_binned_run = 4096
+
+// How many values ahead to ask for memory. The processor's own guess stops at the end of each page.
+const prefetch_distance = 512
 
 // The exact sum of any doubles. It's a plain value of about 550 bytes, with nothing on the heap.
 pub type Accumulator { units: Limbs, kind: Kind }
@@ -25,6 +33,42 @@ pub fn Accumulator.add(edit self, value: F64) {
     if doubles.is_negative(head) { -significand } else { significand },
     doubles.position_of(head),
   )
+}
+
+// Adds each value, on this thread. On a long list, it's nearly three times as fast as `add`.
+pub fn Accumulator.add_all(edit self, values: [F64]) {
+  @add_run(0, values.size, at => read_ahead(values, at))
+}
+
+inline fn read_ahead(values: [F64], at: Size) -> F64 {
+  values.prefetch(at + prefetch_distance)
+  values[at]
+}
+
+inline fn Accumulator.add_run(edit self, start: Size, end: Size, value_at: fn(Size) -> F64) {
+  var at = start
+  if end - start >= min_binned_run {
+    // Neighbors often share an exponent. With a set of bins each, they needn't wait for each other.
+    var even = Bins.new(), odd = Bins.new()
+    while at + 2 <= end {
+      @add_through(edit even, value_at(at))
+      @add_through(edit odd, value_at(at + 1))
+      at += 2
+    }
+
+    even.pour_all(edit @units)
+    odd.pour_all(edit @units)
+  }
+
+  for rest in at..end { @add(value_at(rest)) }
+}
+
+inline fn Accumulator.add_through(edit self, edit bins: Bins, value: F64) {
+  if not bins.try_add(value) {
+    hint.cold_path()
+    bins.pour(doubles.head_of(value), edit @units)
+    @add(value)
+  }
 }
 
 // Adds all that another accumulator holds, with no rounding.

@@ -102,3 +102,47 @@ test "subtracting finds a leak that neither total shows" {
   after.subtract(before)
   expect after.total() == -0.25
 }
+
+fn all_at_once(values: [F64]) -> Accumulator {
+  var sum = Accumulator.new()
+  sum.add_all(values)
+  sum
+}
+
+// This compares every bit that they hold, and not just the 53 that a total shows.
+fn holds_the_same(take a: Accumulator, take b: Accumulator) -> Bool {
+  a.units.settle()
+  b.units.settle()
+  a.kind == b.kind and a.units.row == b.units.row
+}
+
+test "add_all holds what add does, with or without bins" (mix: Mix, extra: u8, seed: Int) {
+  values = samples.values(mix, min_binned_run - 100 + Int(extra), seed)
+  var sum = one_by_one(values[..7])
+  sum.add_all(values[7..])
+  expect holds_the_same(sum, one_by_one(values))
+}
+
+test "add_all agrees with the model on a long run" {
+  values = samples.values(each(Mix.all), 20_001, 2)
+  expect all_at_once(values).total().bits() == model.sum(values).bits()
+}
+
+test "bins that fill up lose nothing" {
+  magnitude = each(largest, 2.0.nextafter(0.0), 1.0, F64.smallest_normal().nextafter(0.0))
+  values = List.filled(10_001, magnitude * each(1.0, -1.0))
+  expect holds_the_same(all_at_once(values), one_by_one(values))
+}
+
+test "every bin is poured into the right place" {
+  sign = each(1.0, -1.0)
+  values = List.filled_by(3 * 2098, i => (sign * 1.7).ldexp(i / 3 - 1074))
+  expect holds_the_same(all_at_once(values), one_by_one(values))
+}
+
+test "a long run follows the rule for infinities and NaN, wherever they are" {
+  var values = List.filled(min_binned_run + 1, 1.0)
+  values[each(0, 1, min_binned_run)] = each(infinity, -infinity, F64.nan())
+  values[each(2, 3)] = each(1.0, infinity, -infinity)
+  expect all_at_once(values).total().bits() == model.sum(values).bits()
+}
