@@ -4,6 +4,7 @@
 pub module
 
 import hint
+import parallel
 import ./bins { Bins }
 import ./doubles
 import ./kind { Kind, kind_of, kind_of_negation, kind_of_sum }
@@ -15,6 +16,41 @@ const min_binned_run = 4096
 
 // How many values ahead to ask for memory. The processor's own guess stops at the end of each page.
 const prefetch_distance = 512
+
+// A thread takes at least this many values at a time, so that emptying its bins costs little.
+const min_share = 1 << 17
+
+// This keeps a large machine busy, and bounds the memory for accumulators that wait to be merged.
+const max_shares = 512
+
+// Returns the exact sum, rounded once, as `Accumulator.total` describes. It uses all cores.
+pub fn sum(values: [F64]) -> F64 { accumulate(values).total() }
+
+// Adds the values on all cores, and leaves the sum unrounded.
+pub fn accumulate(values: [F64]) -> Accumulator {
+  accumulate_by(values.size, at => read_ahead(values, at))
+}
+
+// Adds `value_at(i)` for each i in `0..count`, on all cores, without making a list of them.
+pub fn accumulate_by(count: Size, value_at: pure fn(Size) -> F64) -> Accumulator {
+  accumulate_in_shares(count, (count / min_share).clamp(1, max_shares), value_at)
+}
+
+fn accumulate_in_shares(count: Size, shares: Int, value_at: pure fn(Size) -> F64) -> Accumulator {
+  require 1 <= shares <= max_shares
+
+  share_size = count.ceil_div(shares)
+  filled = parallel.filled_by(shares, share => {
+    start = min(share * share_size, count)
+    var own = Accumulator.new()
+    own.add_run(start, min(start + share_size, count), value_at)
+    own
+  })
+
+  var whole = Accumulator.new()
+  for own in filled { whole.merge(own) }
+  whole
+}
 
 // The exact sum of any doubles. It's a plain value of about 550 bytes, with nothing on the heap.
 pub type Accumulator { units: Limbs, kind: Kind }

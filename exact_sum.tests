@@ -7,9 +7,9 @@ const largest = F64.max_value()
 const smallest = 5e-324
 
 fn one_by_one(values: [F64]) -> Accumulator {
-  var sum = Accumulator.new()
-  for value in values { sum.add(value) }
-  sum
+  var accumulator = Accumulator.new()
+  for value in values { accumulator.add(value) }
+  accumulator
 }
 
 fn total_of(values: [F64]) -> F64 { one_by_one(values).total() }
@@ -104,9 +104,9 @@ test "subtracting finds a leak that neither total shows" {
 }
 
 fn all_at_once(values: [F64]) -> Accumulator {
-  var sum = Accumulator.new()
-  sum.add_all(values)
-  sum
+  var accumulator = Accumulator.new()
+  accumulator.add_all(values)
+  accumulator
 }
 
 // This compares every bit that they hold, and not just the 53 that a total shows.
@@ -118,9 +118,9 @@ fn holds_the_same(take a: Accumulator, take b: Accumulator) -> Bool {
 
 test "add_all holds what add does, with or without bins" (mix: Mix, extra: u8, seed: Int) {
   values = samples.values(mix, min_binned_run - 100 + Int(extra), seed)
-  var sum = one_by_one(values[..7])
-  sum.add_all(values[7..])
-  expect holds_the_same(sum, one_by_one(values))
+  var accumulator = one_by_one(values[..7])
+  accumulator.add_all(values[7..])
+  expect holds_the_same(accumulator, one_by_one(values))
 }
 
 test "add_all agrees with the model on a long run" {
@@ -145,4 +145,29 @@ test "a long run follows the rule for infinities and NaN, wherever they are" {
   values[each(0, 1, min_binned_run)] = each(infinity, -infinity, F64.nan())
   values[each(2, 3)] = each(1.0, infinity, -infinity)
   expect all_at_once(values).total().bits() == model.sum(values).bits()
+}
+
+expect sum([]).bits() == 0
+expect sum([1e100, 1.0, -1e100]) == 1.0
+expect accumulate_by(100, i => F64(i + 1)).total() == 5050.0
+
+test "any number of shares holds the same" (mix: Mix, count: u8, shares: u8, seed: Int) {
+  values = samples.values(mix, count, seed)
+  shared = accumulate_in_shares(values.size, Int(shares) + 1, at => values[at])
+  expect holds_the_same(shared, one_by_one(values))
+}
+
+test "shares that are long enough for bins hold the same" {
+  values = samples.values(each(Mix.all), 3 * min_binned_run + 2, 3)
+  shared = accumulate_in_shares(values.size, each(1, 2, 3, 4, max_shares), at => values[at])
+  expect holds_the_same(shared, one_by_one(values))
+}
+
+test "infinities in different shares meet" {
+  var values = List.filled(2 * min_share + 1, 0.5)
+  expect sum(values) == F64(min_share) + 0.5
+  values[0] = infinity
+  expect sum(values) == infinity
+  values[2 * min_share] = -infinity
+  expect sum(values).is_nan()
 }
