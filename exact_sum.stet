@@ -3,6 +3,8 @@
 
 pub module
 
+must only panic explicitly
+
 import hint
 import parallel
 import ./bins { Bins }
@@ -58,6 +60,9 @@ pub type Accumulator { units: Limbs, kind: Kind }
 pub fn Accumulator.new() -> Accumulator { Accumulator { units: Limbs.zero(), kind: :finite } }
 
 pub fn Accumulator.add(edit self, value: F64) {
+  claim never allocates
+  claim never panics except [limbs.out_of_range]
+
   head = doubles.head_of(value)
   if not doubles.is_finite(head) {
     @kind = kind_of_sum(@kind, kind_of(value))
@@ -73,6 +78,9 @@ pub fn Accumulator.add(edit self, value: F64) {
 
 // Adds each value, on this thread. On a long list, it's nearly three times as fast as `add`.
 pub fn Accumulator.add_all(edit self, values: [F64]) {
+  claim never allocates
+  claim never panics except [limbs.out_of_range]
+
   @add_run(0, values.size, at => read_ahead(values, at))
 }
 
@@ -109,6 +117,9 @@ inline fn Accumulator.add_through(edit self, edit bins: Bins, value: F64) {
 
 // Adds all that another accumulator holds, with no rounding.
 pub fn Accumulator.merge(edit self, other: Accumulator) {
+  claim never allocates
+  claim never panics except [limbs.out_of_range]
+
   @units.merge(other.units)
   @kind = kind_of_sum(@kind, other.kind)
 }
@@ -116,6 +127,9 @@ pub fn Accumulator.merge(edit self, other: Accumulator) {
 // Takes away all that another accumulator holds, with no rounding. This finds a difference that's
 // too small to show in the two totals. It's the same as adding the negation of each of its values.
 pub fn Accumulator.subtract(edit self, other: Accumulator) {
+  claim never allocates
+  claim never panics except [limbs.out_of_range]
+
   var negated = Accumulator { units: other.units, kind: kind_of_negation(other.kind) }
   negated.units.negate()
   @merge(negated)
@@ -127,6 +141,9 @@ pub fn Accumulator.subtract(edit self, other: Accumulator) {
 // an infinity, it's that infinity. A sum of finite values is only infinite if the whole of it is
 // too large for a double, and a sum of zero is +0.
 pub fn Accumulator.total(self) -> F64 {
+  claim never allocates
+  claim never panics except [limbs.out_of_range]
+
   match @kind {
     :finite => rounding.nearest_double(@units)
     :plus_infinity => F64.infinity()

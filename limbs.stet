@@ -28,6 +28,8 @@ pub type Limbs {
   // The number of additions since the carries were last settled.
   pending: Int where 0 <= it <= max_pending,
 }
+  claim every at in 0..top { is_within(@row[at], limb_mask + @pending * (1 << 52)) }
+  claim is_within(@row[top], max_top)
 
 pub fn Limbs.zero() -> Limbs { Limbs { row: [0; top + 1], pending: 0 } }
 
@@ -36,38 +38,60 @@ pub fn Limbs.add(edit self, addend: Addend, shift: Shift) {
   if @pending == max_pending { @settle() }
 
   at = shift / limb_bits
-  offset = shift % limb_bits
+  (low, high) = split(addend, shift % limb_bits)
+  @row[at] += low
+  @row[at + 1] += high
+  @pending += 1
+}
+
+// Cuts addend * 2^offset into its lowest digit and the rest.
+inline fn split(addend: Addend, offset: Int) -> (Int, Int) {
+  require 0 <= offset < limb_bits
+  claim 0 <= result.0 <= limb_mask and is_within(result.1, 1 << 52)
 
   // The bits that the left shift loses are among those that the right shift keeps.
-  @row[at] += (addend <<% offset) & limb_mask
-  @row[at + 1] += addend >> (limb_bits - offset)
-  @pending += 1
+  ((addend <<% offset) & limb_mask, addend >> (limb_bits - offset))
 }
 
 pub fn Limbs.merge(edit self, other: Limbs) {
   @settle()
-  for at in 0..=top { @row[at] += other.row[at] }
-  @settle()
+  for at in 0..top + 1 { @row[at] += other.row[at] }
+  pass_carries(edit @row)
 }
 
 pub fn Limbs.negate(edit self) {
-  for at in 0..=top { @row[at] = -@row[at] }
+  for at in 0..top + 1 { @row[at] = -@row[at] }
 }
 
 // Passes every carry up. Then each limb below the top is a digit in base 2^32, and the top one has
 // the number's sign.
 pub fn Limbs.settle(edit self) {
+  claim is_settled(@row) and @pending == 0
+
+  pass_carries(edit @row)
+  @pending = 0
+}
+
+fn pass_carries(edit row: Row) {
+  proved require every at in 0..top + 1 { is_within(row[at], Int.max_value() - limb_mask) }
+  claim is_settled(row) and is_within(row[top], max_top)
+
   var carry = 0
   for at in 0..top {
-    limb = @row[at] + carry
-    @row[at] = limb & limb_mask
+    limb = row[at] + carry
+    row[at] = limb & limb_mask
     carry = limb >> limb_bits
   }
 
-  @row[top] += carry
-  if not -max_top <= @row[top] <= max_top { out_of_range() }
-  @pending = 0
+  row[top] += carry
+  if not -max_top <= row[top] <= max_top { out_of_range() }
 }
 
 // No machine could add enough values to get here, but merging a sum with itself doubles it.
 pub fn out_of_range() -> never { panic("an exact sum is over 2^75 times the largest double") }
+
+pub spec fn is_settled(row: Row) -> Bool {
+  every at in 0..top { 0 <= row[at] < 1 << limb_bits }
+}
+
+spec fn is_within(number: Int, limit: Int) -> Bool { -limit <= number <= limit }
