@@ -34,3 +34,15 @@ pub fn is_finite(head: Head) -> Bool { (head & non_finite_exponent) != non_finit
 
 // Subnormals, whose exponent is 0, are as far apart as the doubles whose exponent is 1.
 pub fn position_of(head: Head) -> Int { max(head & non_finite_exponent, 1) - 1 }
+
+// The number of units that a double's bits stand for, as IEEE 754 defines it. This calls nothing
+// above. The bits of an infinity count as 2^1024, the step after the largest double.
+pub spec fn units_in(bits: Int) -> Int {
+  if bits >= 1 << 63 { -magnitude_in(bits - (1 << 63)) } else { magnitude_in(bits) }
+}
+
+pub spec fn magnitude_in(bits: Int) -> Int {
+  exponent = bits / (1 << 52)
+  fraction = bits % (1 << 52)
+  if exponent <= 0 { fraction } else { ((1 << 52) + fraction) * (1 << (exponent - 1)) }
+}

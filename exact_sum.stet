@@ -57,9 +57,16 @@ fn accumulate_in_shares(count: Size, shares: Int, value_at: pure fn(Size) -> F64
 // The exact sum of any doubles. It's a plain value of about 550 bytes, with nothing on the heap.
 pub type Accumulator { units: Limbs, kind: Kind }
 
-pub fn Accumulator.new() -> Accumulator { Accumulator { units: Limbs.zero(), kind: :finite } }
+pub fn Accumulator.new() -> Accumulator {
+  claim result.units.value() == 0 and result.kind == :finite
+
+  Accumulator { units: Limbs.zero(), kind: :finite }
+}
 
 pub fn Accumulator.add(edit self, value: F64) {
+  claim @units.value()
+    == (old @units).value() + if value.is_finite() { doubles.units_in(value.bits()) } else { 0 }
+  claim @kind == kind_of_sum(old @kind, kind_of(value))
   claim never allocates
   claim never panics except [limbs.out_of_range]
 
@@ -117,6 +124,8 @@ inline fn Accumulator.add_through(edit self, edit bins: Bins, value: F64) {
 
 // Adds all that another accumulator holds, with no rounding.
 pub fn Accumulator.merge(edit self, other: Accumulator) {
+  claim @units.value() == (old @units).value() + other.units.value()
+  claim @kind == kind_of_sum(old @kind, other.kind)
   claim never allocates
   claim never panics except [limbs.out_of_range]
 
@@ -127,6 +136,8 @@ pub fn Accumulator.merge(edit self, other: Accumulator) {
 // Takes away all that another accumulator holds, with no rounding. This finds a difference that's
 // too small to show in the two totals. It's the same as adding the negation of each of its values.
 pub fn Accumulator.subtract(edit self, other: Accumulator) {
+  claim @units.value() == (old @units).value() - other.units.value()
+  claim @kind == kind_of_sum(old @kind, kind_of_negation(other.kind))
   claim never allocates
   claim never panics except [limbs.out_of_range]
 

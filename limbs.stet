@@ -3,6 +3,8 @@
 // Limb i counts in steps of 2^(32 i), but has 64 bits to do it in. The spare bits let an addition
 // touch just two limbs, and leave its carries for later.
 
+part proofs/limbs
+
 pub const limb_bits = 32
 
 // Additions reach the first 66 limbs. The top one only receives carries.
@@ -31,16 +33,27 @@ pub type Limbs {
   claim every at in 0..top { is_within(@row[at], limb_mask + @pending * (1 << 52)) }
   claim is_within(@row[top], max_top)
 
-pub fn Limbs.zero() -> Limbs { Limbs { row: [0; top + 1], pending: 0 } }
+pub fn Limbs.zero() -> Limbs {
+  claim result.value() == 0 by { rows_add_up(result.row, result.row, result.row, top + 1) }
+
+  Limbs { row: [0; top + 1], pending: 0 }
+}
 
 // Adds addend * 2^shift.
 pub fn Limbs.add(edit self, addend: Addend, shift: Shift) {
+  claim @value() == (old self).value() + addend * (1 << shift)
+
   if @pending == max_pending { @settle() }
 
   at = shift / limb_bits
   (low, high) = split(addend, shift % limb_bits)
+  spec before = @row
   @row[at] += low
+  spec between = @row
   @row[at + 1] += high
+  proof one_limb_changes(before, between, at, top + 1)
+  proof one_limb_changes(between, @row, at + 1, top + 1)
+  proof pieces_add_up(addend, shift, low, high)
   @pending += 1
 }
 
@@ -48,25 +61,34 @@ pub fn Limbs.add(edit self, addend: Addend, shift: Shift) {
 inline fn split(addend: Addend, offset: Int) -> (Int, Int) {
   require 0 <= offset < limb_bits
   claim 0 <= result.0 <= limb_mask and is_within(result.1, 1 << 52)
+  claim result.0 + result.1 * (1 << limb_bits) == addend * (1 << offset) by { cases offset }
 
   // The bits that the left shift loses are among those that the right shift keeps.
   ((addend <<% offset) & limb_mask, addend >> (limb_bits - offset))
 }
 
 pub fn Limbs.merge(edit self, other: Limbs) {
+  claim @value() == (old self).value() + other.value()
+
   @settle()
+  spec before = @row
   for at in 0..top + 1 { @row[at] += other.row[at] }
+  proof rows_add_up(before, other.row, @row, top + 1)
   pass_carries(edit @row)
 }
 
 pub fn Limbs.negate(edit self) {
+  claim @value() == -(old self).value()
+
   for at in 0..top + 1 { @row[at] = -@row[at] }
+  proof rows_are_opposite(old @row, @row, top + 1)
 }
 
 // Passes every carry up. Then each limb below the top is a digit in base 2^32, and the top one has
 // the number's sign.
 pub fn Limbs.settle(edit self) {
   claim is_settled(@row) and @pending == 0
+  claim @value() == (old self).value()
 
   pass_carries(edit @row)
   @pending = 0
@@ -75,20 +97,37 @@ pub fn Limbs.settle(edit self) {
 fn pass_carries(edit row: Row) {
   proved require every at in 0..top + 1 { is_within(row[at], Int.max_value() - limb_mask) }
   claim is_settled(row) and is_within(row[top], max_top)
+  claim value_below(row, top + 1) == value_below(old row, top + 1)
 
   var carry = 0
   for at in 0..top {
+    invariant value_below(row, top + 1) + carry * weight(at) == value_below(old row, top + 1)
+
+    spec before = row
     limb = row[at] + carry
     row[at] = limb & limb_mask
+    proof one_limb_changes(before, row, at, top + 1)
+    proof carry_keeps_value(before[at], carry, at)
     carry = limb >> limb_bits
   }
 
+  spec below_top = row
   row[top] += carry
+  proof one_limb_changes(below_top, row, top, top + 1)
   if not -max_top <= row[top] <= max_top { out_of_range() }
 }
 
 // No machine could add enough values to get here, but merging a sum with itself doubles it.
 pub fn out_of_range() -> never { panic("an exact sum is over 2^75 times the largest double") }
+
+// The number that the limbs stand for.
+pub spec fn Limbs.value(self) -> Int { value_below(@row, top + 1) }
+
+pub spec fn value_below(row: Row, end: Int) -> Int {
+  if 1 <= end <= top + 1 { value_below(row, end - 1) + row[end - 1] * weight(end - 1) } else { 0 }
+}
+
+pub spec fn weight(at: Int) -> Int { 1 << (limb_bits * max(at, 0)) }
 
 pub spec fn is_settled(row: Row) -> Bool {
   every at in 0..top { 0 <= row[at] < 1 << limb_bits }

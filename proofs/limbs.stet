@@ -1,0 +1,54 @@
+// How a row's value follows from its limbs.
+
+part of limbs
+
+proof fn next_weight(at: Int) {
+  require at >= 0
+  claim weight(at + 1) == weight(at) * (1 << limb_bits)
+
+  shift_of_sum(limb_bits * at, limb_bits)
+}
+
+proof fn one_limb_changes(before: Row, after: Row, at: Int, end: Int) {
+  require 0 <= at <= top, 0 <= end <= top + 1
+  require every other in 0..top + 1 { other == at or after[other] == before[other] }
+  claim value_below(after, end)
+    == value_below(before, end) + if at < end { (after[at] - before[at]) * weight(at) } else { 0 }
+
+  if end > 0 { one_limb_changes(before, after, at, end - 1) }
+}
+
+proof fn rows_add_up(a: Row, b: Row, total: Row, end: Int) {
+  require 0 <= end <= top + 1
+  require every at in 0..top + 1 { total[at] == a[at] + b[at] }
+  claim value_below(total, end) == value_below(a, end) + value_below(b, end)
+
+  if end > 0 { rows_add_up(a, b, total, end - 1) }
+}
+
+proof fn rows_are_opposite(a: Row, b: Row, end: Int) {
+  require 0 <= end <= top + 1
+  require every at in 0..top + 1 { b[at] == -a[at] }
+  claim value_below(b, end) == -value_below(a, end)
+
+  if end > 0 { rows_are_opposite(a, b, end - 1) }
+}
+
+proof fn pieces_add_up(addend: Int, shift: Int, low: Int, high: Int) {
+  require shift >= 0
+  require low + high * (1 << limb_bits) == addend * (1 << (shift % limb_bits))
+  claim low * weight(shift / limb_bits) + high * weight(shift / limb_bits + 1)
+    == addend * (1 << shift)
+
+  next_weight(shift / limb_bits)
+  shift_of_sum(limb_bits * (shift / limb_bits), shift % limb_bits)
+}
+
+proof fn carry_keeps_value(limb: Int, carry: Int, at: Int) {
+  require at >= 0
+  claim (((limb + carry) & limb_mask) - limb) * weight(at)
+      + ((limb + carry) >> limb_bits) * weight(at + 1)
+    == carry * weight(at)
+
+  next_weight(at)
+}
