@@ -152,6 +152,12 @@ pub fn Accumulator.subtract(edit self, other: Accumulator) {
 // an infinity, it's that infinity. A sum of finite values is only infinite if the whole of it is
 // too large for a double, and a sum of zero is +0.
 pub fn Accumulator.total(self) -> F64 {
+  claim if @kind == :finite {
+    rounding.rounds_to(@units.value(), result.bits())
+  } else {
+    kind_of(result) == @kind
+  }
+
   claim never allocates
   claim never panics except [limbs.out_of_range]
 

@@ -4,6 +4,10 @@
 pub type Kind = finite | plus_infinity | minus_infinity | nan
 
 pub fn kind_of(value: F64) -> Kind {
+  claim (result == :nan) == value.is_nan()
+  claim (result == :plus_infinity) == (value == F64.infinity())
+  claim (result == :minus_infinity) == (value == -F64.infinity())
+
   if value.is_finite() { return :finite }
   if value.is_nan() { return :nan }
   if value > 0.0 { :plus_infinity } else { :minus_infinity }

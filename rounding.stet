@@ -1,29 +1,43 @@
 // Rounds an exact number of units (see doubles.stet) to a double.
 
-import ./doubles { Significand, fraction_bits, max_position, sign_bit, significand_bits }
-import ./limbs { Limbs, Row, is_settled, limb_bits, top }
+part proofs/rounding
+
+import ./doubles {
+  Significand, fraction_bits, magnitude_in, max_position, sign_bit, significand_bits,
+}
+import ./limbs { Limbs, Row, is_settled, limb_bits, top, value_below, weight }
 
 // Returns the nearest double, or of two that are equally near, the one whose significand is even.
 // As in IEEE 754, a number that rounds to 2^1024 or more becomes an infinity. Zero becomes +0.
 pub fn nearest_double(exact: Limbs) -> F64 {
+  claim rounds_to(exact.value(), result.bits())
+
   var units = copy exact
   units.settle()
+  proof top_has_the_sign(units.row)
   if units.row[top] >= 0 { return F64.from_bits(rounded_bits(units.row)) }
 
   units.negate()
   units.settle()
+  proof top_has_the_sign(units.row)
   F64.from_bits(rounded_bits(units.row) | sign_bit)
 }
 
 fn rounded_bits(digits: Row) -> u64 {
   proved require is_magnitude(digits)
+  claim is_nearest(number_in(digits), result)
 
   position = max(bit_width(digits) - significand_bits, 0)
-  if position > max_position { return F64.infinity().bits() }
+  proof fits_at_position(number_in(digits), bit_width(digits), position)
+  if position > max_position {
+    proof too_large(number_in(digits), position)
+    return F64.infinity().bits()
+  }
 
   significand = bits_from(digits, position)
   has_half = position > 0 and bits_from(digits, position - 1) % 2 == 1
   rounds_up = has_half and (significand % 2 == 1 or has_bits_below(digits, position - 1))
+  proof rounds_well(number_in(digits), position, significand, rounds_up)
 
   // The significand's leading bit adds 1 to the exponent field, and a subnormal has no such bit.
   // Rounding up can carry into that field too, which gives the next power of two, or infinity.
@@ -32,8 +46,14 @@ fn rounded_bits(digits: Row) -> u64 {
 
 fn bit_width(digits: Row) -> Int {
   proved require is_magnitude(digits)
+  claim result >= 0 and has_width(number_in(digits), result)
 
-  highest = digits.find_last_where(digit => digit != 0) else return 0
+  highest = digits.find_last_where(digit => digit != 0) else {
+    proof zeros_add_nothing(digits, 0, top + 1)
+    return 0
+  }
+
+  proof width_of_row(digits, highest, u64(digits[highest]).bit_width())
   highest * limb_bits + u64(digits[highest]).bit_width()
 }
 
@@ -41,18 +61,48 @@ fn bit_width(digits: Row) -> Int {
 fn bits_from(digits: Row, position: Int) -> Significand {
   require 0 <= position <= max_position
   proved require is_magnitude(digits)
+  claim result == (number_in(digits) / (1 << position)) % (1 << significand_bits)
 
   at = position / limb_bits
+  proof three_digits_are_enough(digits, at, position % limb_bits)
   var window = i128(0)
-  for k in 0..3 { window |= i128(u32(digits[at + k])) << (k * limb_bits) }
+  for k in 0..3 { window += i128(u32(digits[at + k])) << (k * limb_bits) }
   u64((window >> (position % limb_bits)) & ((1 << significand_bits) - 1))
 }
 
 fn has_bits_below(digits: Row, position: Int) -> Bool {
   require 0 <= position <= max_position
+  proved require is_magnitude(digits)
+  claim result == (number_in(digits) % (1 << position) != 0)
 
   at = position / limb_bits
+  proof low_bits_of_row(digits, at, position % limb_bits)
   digits[at] % (1 << (position % limb_bits)) != 0 or digits[..at].any(digit => digit != 0)
 }
 
 spec fn is_magnitude(row: Row) -> Bool { is_settled(row) and row[top] >= 0 }
+
+// Whether these are the bits of the double that a number of units rounds to.
+pub spec fn rounds_to(units: Int, bits: Int) -> Bool {
+  if units >= 0 { is_nearest(units, bits) } else { is_nearest(-units, bits - (1 << 63)) }
+}
+
+// Doubles that aren't negative are in the order of their bits. So one is the nearest if the number
+// lies between the midpoints to its two neighbors. A midpoint itself goes to the even one.
+pub spec fn is_nearest(units: Int, bits: Int) -> Bool {
+  infinity = 0x7ff << 52
+  if not 0 <= bits <= infinity { return false }
+
+  odd = bits % 2
+  (bits == 0 or 2 * units >= magnitude_in(bits - 1) + magnitude_in(bits) + odd)
+    and (bits == infinity or 2 * units <= magnitude_in(bits) + magnitude_in(bits + 1) - odd)
+}
+
+// The definitions above leave no choice, so equal sums have equal bits.
+pub proof fn only_one_double_is_right(units: Int, a: Int, b: Int) {
+  require rounds_to(units, a), rounds_to(units, b)
+  claim a == b
+
+  sign = if units < 0 { 1 << 63 } else { 0 }
+  if a != b { magnitudes_are_ordered(min(a, b) - sign, max(a, b) - sign) }
+}
