@@ -34,7 +34,7 @@ pub type Limbs {
   claim is_within(@row[top], max_top)
 
 pub fn Limbs.zero() -> Limbs {
-  claim result.value() == 0 by { rows_add_up(result.row, result.row, result.row, top + 1) }
+  claim result.value() == 0
 
   Limbs { row: [0; top + 1], pending: 0 }
 }
@@ -61,7 +61,7 @@ pub fn Limbs.add(edit self, addend: Addend, shift: Shift) {
 inline fn split(addend: Addend, offset: Int) -> (Int, Int) {
   require 0 <= offset < limb_bits
   claim 0 <= result.0 <= limb_mask and is_within(result.1, 1 << 52)
-  claim result.0 + result.1 * (1 << limb_bits) == addend * (1 << offset) by { cases offset }
+  claim result.0 + result.1 * (1 << limb_bits) == addend * (1 << offset)
 
   // The bits that the left shift loses are among those that the right shift keeps.
   ((addend <<% offset) & limb_mask, addend >> (limb_bits - offset))

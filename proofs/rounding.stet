@@ -134,23 +134,11 @@ proof fn fits_at_position(number: Int, width: Int, position: Int) {
   claim starts_at(number, position)
 
   shift_of_sum(53, position)
-  shift_of_sum(52, position)
 }
 
 proof fn magnitude_at(position: Int, significand: Int) {
   require position >= 0, 0 <= significand <= 1 << 53, position == 0 or significand >= 1 << 52
   claim magnitude_in(position * (1 << 52) + significand) == significand * (1 << position)
-
-  shift_of_sum(position, 1)
-}
-
-proof fn magnitude_grows(bits: Int) {
-  require bits >= 0
-  claim magnitude_in(bits) < magnitude_in(bits + 1)
-
-  position = max(bits / (1 << 52) - 1, 0)
-  magnitude_at(position, bits - position * (1 << 52))
-  magnitude_at(position, bits - position * (1 << 52) + 1)
 }
 
 proof fn magnitudes_are_ordered(low: Int, high: Int) {
@@ -159,11 +147,7 @@ proof fn magnitudes_are_ordered(low: Int, high: Int) {
     or magnitude_in(low) + magnitude_in(low + 1) < magnitude_in(high - 1) + magnitude_in(high)
   decreases high - low
 
-  if high > low + 1 {
-    magnitudes_are_ordered(low, high - 1)
-    magnitude_grows(high - 2)
-    magnitude_grows(high - 1)
-  }
+  if high > low + 1 { magnitudes_are_ordered(low, high - 1) }
 }
 
 proof fn too_large(number: Int, position: Int) {
@@ -171,8 +155,6 @@ proof fn too_large(number: Int, position: Int) {
   claim is_nearest(number, 0x7ff << 52)
 
   shift_of_sum(max_position + 1, position - max_position - 1)
-  magnitude_at(max_position + 1, 1 << 52)
-  magnitude_grows((0x7ff << 52) - 1)
 }
 
 proof fn rounds_well(number: Int, position: Int, significand: Int, rounds_up: Bool) {
@@ -188,7 +170,6 @@ proof fn rounds_well(number: Int, position: Int, significand: Int, rounds_up: Bo
   rest = number % step
   prove number / step < 1 << 53
   prove number == significand * step + rest
-  prove position == 0 or significand >= 1 << 52
   if position > 0 {
     half = 1 << (position - 1)
     shift_of_sum(position - 1, 1)
@@ -197,9 +178,5 @@ proof fn rounds_well(number: Int, position: Int, significand: Int, rounds_up: Bo
 
   prove rounds_up == (2 * rest + significand % 2 > step)
 
-  bits = position * (1 << 52) + significand
   magnitude_at(position, significand)
-  magnitude_at(position, significand + 1)
-  magnitude_grows(bits + 1)
-  if bits > 0 { magnitude_grows(bits - 1) }
 }
