@@ -30,7 +30,7 @@ fn after(take limbs: Limbs, step: Step, saved: Limbs) -> Limbs {
   limbs
 }
 
-test "limbs agree with a big integer, and panic once it's out of range" (steps: List<Step>) {
+fn check_steps(steps: [Step]) {
   var limbs = Limbs.zero(), saved = Limbs.zero()
   for step in steps {
     before = limbs.integer()
@@ -54,6 +54,17 @@ test "limbs agree with a big integer, and panic once it's out of range" (steps: 
     if step is :settle { expect limbs.row[..top].all(limb => 0 <= limb < 1 << 32) }
     expect limbs.integer() == expected
   }
+}
+
+test "limbs agree with a big integer, and panic once it's out of range" (steps: List<Step>) {
+  check_steps(steps)
+}
+
+// Generated steps found this way to the limit, but they seldom get so far.
+test "merging saved copies over and over reaches the limit" {
+  var steps: List<Step> = [:add(-352699, 2078)]
+  for _ in 0..60 { steps.extend([:save, :merge_saved, :merge_saved]) }
+  check_steps(steps)
 }
 
 // At an offset of 31 bits, nearly all of an addend lands in one limb.
