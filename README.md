@@ -1,4 +1,83 @@
 # exact_sum
 
-Adds doubles exactly and rounds once, so a total has the same bits for any order or number of
-threads.
+Adds doubles exactly and rounds once. The total is the true sum, rounded to the nearest double with
+ties to even, so it has the same bits for any order or number of threads.
+
+Add it to a program with `stet add PATH/TO/THIS/FOLDER ocean/exact_sum`, and then:
+
+```stet
+import ocean/exact_sum { Accumulator }
+
+fn main() {
+  // This prints 1, where a plain loop gives 0. A long list is shared among all cores.
+  Console.print("{exact_sum.sum([1e100, 1.0, -1e100])}")
+
+  // Or give each thread or region its own accumulator, and merge them at the end.
+  var north = Accumulator.new(), south = Accumulator.new()
+  north.add_all([1e25, 7.0])
+  south.add(3e24)
+  north.merge(south)
+
+  // Subtract before you round, to see a leak that's too small to show in either total.
+  var change = exact_sum.accumulate([3e24, 6.75, 1e25])
+  change.subtract(north)
+  Console.print("{change.total()}")  // This prints -0.25.
+}
+```
+
+| Call | What it does |
+|-|-|
+| `sum(values)` | Returns the rounded total of a list, using all cores. |
+| `accumulate(values)` | Does the same, but returns an `Accumulator`, which isn't rounded yet. |
+| `accumulate_by(count, i => …)` | Does that for values that you compute, with no list. |
+| `Accumulator.new()` | Returns an empty accumulator: a plain value of about 550 bytes. |
+| `.add(value)`, `.add_all(values)` | Adds on this thread. `add_all` is faster on a long list. |
+| `.merge(other)`, `.subtract(other)` | Adds or takes away another accumulator, exactly. |
+| `.total()` | Rounds the sum so far. You can go on adding afterward. |
+
+Only the adding is exact. A product such as `volume * temperature` is rounded before it gets here.
+
+## Infinities, NaN and zero
+1. If any value is NaN, or there are infinities of both signs, the total is NaN.
+2. Otherwise, if there's an infinity, the total is that infinity.
+3. Otherwise the true sum is rounded. It's infinite only if the whole sum is too large for a double,
+   whatever it passed through on the way. A sum of zero is +0.
+
+So leave out land cells that are marked with NaN, or give 0 for them in `accumulate_by`.
+
+## The demo
+It sums the heat in a hundred million made-up cells (800 MB), shows how plain totals change with the
+thread count, and finds a leak of a quarter of a joule. Pass a number for fewer cells.
+
+    stet build demo/main.stet -o tmp/demo && tmp/demo
+
+On a 2.1 GHz Xeon, a hundred million values take:
+
+| `sum`, four cores | `add_all`, one core | `add`, one at a time | A plain, inexact loop |
+|-|-|-|-|
+| 0.04 s | 0.15 s | 0.4 s | 0.11 s |
+
+## How it works
+Every finite double is a whole multiple of 2^-1074. An accumulator holds that whole number in 67
+limbs, which are 32 bits apart but 64 bits wide. A value's significand is shifted and added to two
+of them, and the carries are settled after 2,047 additions (limbs.stet). In a long list, significands
+that would get the same shift are first added together, in bins that take 64 KB of stack (bins.stet).
+
+The limbs have room for 2^75 times the largest double. Only merging a sum with its own copy over and
+over can pass that. It's checked whenever carries are settled, and a sum that's too large panics.
+
+## What's proved
+- `add`, `merge` and `subtract` change what an accumulator holds by exactly the right amount, for
+  every finite double, subnormals included.
+- If all values were finite, `total` is the nearest double to what it holds, with ties to even. Only
+  one bit pattern fits that rule, so the order of those calls can't change it.
+- Infinities and NaN combine the same way in any order or grouping, and finite values never hide one.
+- No limb or bin overflows. `add`, `add_all`, `merge`, `subtract` and `total` can only panic at the
+  check above, and the compiler checks that they never allocate.
+
+## What's only tested
+- That `add_all`, `sum`, `accumulate` and `accumulate_by` hold the same as `add` would. They're
+  compared with it bit for bit, and with a model that uses big integers.
+- That infinities and NaN combine as the three rules say, and where the size check starts to panic.
+- Real threads, and speed: a script runs the demo at full size on 1, 2, 3, 4 and 7 threads, and
+  expects the total that Python's `math.fsum` gives, within two seconds.
