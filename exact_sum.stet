@@ -5,7 +5,6 @@ pub module
 
 must only panic explicitly
 
-import hint
 import parallel
 import ./bins { Bins }
 import ./doubles
@@ -116,7 +115,6 @@ inline fn Accumulator.add_run(edit self, start: Size, end: Size, value_at: fn(Si
 
 inline fn Accumulator.add_through(edit self, edit bins: Bins, value: F64) {
   if not bins.try_add(value) {
-    hint.cold_path()
     bins.pour(doubles.head_of(value), edit @units)
     @add(value)
   }
