@@ -1,4 +1,4 @@
-// The fast way into the limbs, for a long run of values.
+// The fast way into the limbs, for a long run of values that are too far apart for a window.
 //
 // Doubles with the same sign and exponent would all get the same shift. So their significands are
 // first added up in a bin, with one addition each, and the bin is shifted into the limbs when it

@@ -10,7 +10,7 @@ pub const sign_bit: u64 = 1 << 63
 // The position of the largest finite doubles.
 pub const max_position = 2045
 
-const implicit_bit: u64 = 1 << fraction_bits
+pub const implicit_bit: u64 = 1 << fraction_bits
 const non_finite_exponent = 0x7ff
 
 pub type Significand = u64 where it < 1 << significand_bits

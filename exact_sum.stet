@@ -11,12 +11,19 @@ import ./doubles
 import ./kind { Kind, kind_of, kind_of_negation, kind_of_sum }
 import ./limbs { Limbs }
 import ./rounding
+import ./window { max_block }
 
 // For fewer values than this, clearing and reading the bins takes more time than they save.
 const min_binned_run = 4096
 
+// After this many values have gone through bins, a window gets another try.
+const max_binned_run = 1 << 17
+
 // How many values ahead to ask for memory. The processor's own guess stops at the end of each page.
 const prefetch_distance = 512
+
+// Computed values are added in small blocks, so that the memory they come from is read meanwhile.
+const computed_block = 64
 
 // A thread takes at least this many values at a time, so that emptying its bins costs little.
 const min_share = 1 << 17
@@ -29,22 +36,32 @@ pub fn sum(values: [F64]) -> F64 { accumulate(values).total() }
 
 // Adds the values on all cores, and leaves the sum unrounded.
 pub fn accumulate(values: [F64]) -> Accumulator {
-  accumulate_by(values.size, at => read_ahead(values, at))
+  in_shares(values.size, shares_for(values.size), (edit own, start, end) => {
+    own.add_all(values[start..end])
+  })
 }
 
 // Adds `value_at(i)` for each i in `0..count`, on all cores, without making a list of them.
 pub fn accumulate_by(count: Size, value_at: pure fn(Size) -> F64) -> Accumulator {
-  accumulate_in_shares(count, (count / min_share).clamp(1, max_shares), value_at)
+  in_shares(count, shares_for(count), (edit own, start, end) => {
+    own.add_computed(start, end, value_at)
+  })
 }
 
-fn accumulate_in_shares(count: Size, shares: Int, value_at: pure fn(Size) -> F64) -> Accumulator {
+fn shares_for(count: Size) -> Int { (count / min_share).clamp(1, max_shares) }
+
+inline fn in_shares(
+  count: Size,
+  shares: Int,
+  add: pure fn(edit Accumulator, Size, Size),
+) -> Accumulator {
   require 1 <= shares <= max_shares
 
   share_size = count.ceil_div(shares)
   filled = parallel.filled_by(shares, share => {
     start = min(share * share_size, count)
     var own = Accumulator.new()
-    own.add_run(start, min(start + share_size, count), value_at)
+    add(edit own, start, min(start + share_size, count))
     own
   })
 
@@ -82,12 +99,18 @@ pub fn Accumulator.add(edit self, value: F64) {
   )
 }
 
-// Adds each value, on this thread. On a long list, it's nearly three times as fast as `add`.
+// Adds each value, on this thread. It's faster than calling `add` for each.
 pub fn Accumulator.add_all(edit self, values: [F64]) {
   claim never allocates
   claim never panics except [limbs.out_of_range]
 
-  @add_run(0, values.size, at => read_ahead(values, at))
+  @add_run(
+    0,
+    values.size,
+    max_block,
+    at => read_ahead(values, at),
+    (edit own, start, end) => { own.add_block(values[start..end], true) },
+  )
 }
 
 inline fn read_ahead(values: [F64], at: Size) -> F64 {
@@ -95,22 +118,70 @@ inline fn read_ahead(values: [F64], at: Size) -> F64 {
   values[at]
 }
 
-inline fn Accumulator.add_run(edit self, start: Size, end: Size, value_at: fn(Size) -> F64) {
-  var at = start
-  if end - start >= min_binned_run {
-    // Neighbors often share an exponent. With a set of bins each, they needn't wait for each other.
-    var even = Bins.new(), odd = Bins.new()
-    while at + 2 <= end {
-      @add_through(edit even, value_at(at))
-      @add_through(edit odd, value_at(at + 1))
-      at += 2
+inline fn Accumulator.add_computed(
+  edit self,
+  start: Size,
+  end: Size,
+  value_at: pure fn(Size) -> F64,
+) {
+  var block = [0.0; computed_block]
+  @add_run(start, end, computed_block, value_at, (edit own, first, last) => {
+    for at in 0..last - first { block[at] = value_at(first + at) }
+    own.add_block(block[..last - first], false)
+  })
+}
+
+// Adds a block at a time. Where the blocks keep missing their windows, it goes through bins.
+inline fn Accumulator.add_run(
+  edit self,
+  start: Size,
+  end: Size,
+  block_size: Size,
+  value_at: pure fn(Size) -> F64,
+  add_block: fn(edit Accumulator, Size, Size) -> Bool,
+) {
+  var at = start, last_fitted = true
+  while at < end {
+    block_end = min(at + block_size, end)
+    fitted = add_block(edit self, at, block_end)
+    at = block_end
+    if not fitted and not last_fitted and end - at >= min_binned_run {
+      binned_end = min(at + max_binned_run, end)
+      @add_binned(at, binned_end, value_at)
+      at = binned_end
     }
 
-    even.pour_all(edit @units)
-    odd.pour_all(edit @units)
+    last_fitted = fitted
+  }
+}
+
+// Returns whether the values fitted a window. They're added either way.
+fn Accumulator.add_block(edit self, block: [F64], reads_ahead: Bool) -> Bool {
+  require block.size <= max_block
+
+  subtotal = window.subtotal(block, reads_ahead) else {
+    for value in block { @add(value) }
+    return false
   }
 
-  for rest in at..end { @add(value_at(rest)) }
+  @units.add(Int(subtotal.scaled & 0xffff_ffff), subtotal.base)
+  @units.add(Int((subtotal.scaled >> 32) & 0xffff_ffff), subtotal.base + 32)
+  @units.add(Int(subtotal.scaled >> 64), subtotal.base + 64)
+  true
+}
+
+fn Accumulator.add_binned(edit self, start: Size, end: Size, value_at: pure fn(Size) -> F64) {
+  // Neighbors often share an exponent. With a set of bins each, they needn't wait for each other.
+  var even = Bins.new(), odd = Bins.new(), at = start
+  while at + 2 <= end {
+    @add_through(edit even, value_at(at))
+    @add_through(edit odd, value_at(at + 1))
+    at += 2
+  }
+
+  even.pour_all(edit @units)
+  odd.pour_all(edit @units)
+  if at < end { @add(value_at(at)) }
 }
 
 inline fn Accumulator.add_through(edit self, edit bins: Bins, value: F64) {

@@ -9,9 +9,13 @@ pub fn sum(values: [F64]) -> F64 {
   if has_plus { return F64.infinity() }
   if has_minus { return -F64.infinity() }
 
+  rounded(units_in_all(values))
+}
+
+pub fn units_in_all(values: [F64]) -> Integer {
   var total = Integer.from_int(0)
   for value in values { total = total.add(units_in(value)) }
-  rounded(total)
+  total
 }
 
 // Returns a finite value times 2^1074, without looking at its bits.
