@@ -11,7 +11,7 @@ import ./doubles
 import ./kind { Kind, kind_of, kind_of_negation, kind_of_sum }
 import ./limbs { Limbs }
 import ./rounding
-import ./window { max_block }
+import ./window { Base, max_block }
 
 // For fewer values than this, clearing and reading the bins takes more time than they save.
 const min_binned_run = 4096
@@ -23,7 +23,7 @@ const max_binned_run = 1 << 17
 const prefetch_distance = 512
 
 // Computed values are added in small blocks, so that the memory they come from is read meanwhile.
-const computed_block = 64
+const computed_block = 128
 
 // A thread takes at least this many values at a time, so that emptying its bins costs little.
 const min_share = 1 << 17
@@ -71,7 +71,7 @@ inline fn in_shares(
 }
 
 // The exact sum of any doubles. It's a plain value of about 550 bytes, with nothing on the heap.
-pub type Accumulator { units: Limbs, kind: Kind }
+pub type Accumulator { units: Limbs, kind: Kind, last_base: Base? = none }
 
 pub fn Accumulator.new() -> Accumulator {
   claim result.units.value() == 0 and result.kind == :finite
@@ -159,11 +159,13 @@ inline fn Accumulator.add_run(
 fn Accumulator.add_block(edit self, block: [F64], reads_ahead: Bool) -> Bool {
   require block.size <= max_block
 
-  subtotal = window.subtotal(block, reads_ahead) else {
+  subtotal = window.subtotal(block, @last_base, reads_ahead) else {
+    @last_base = none
     for value in block { @add(value) }
     return false
   }
 
+  @last_base = subtotal.base
   @units.add(Int(subtotal.scaled & 0xffff_ffff), subtotal.base)
   @units.add(Int((subtotal.scaled >> 32) & 0xffff_ffff), subtotal.base + 32)
   @units.add(Int(subtotal.scaled >> 64), subtotal.base + 64)

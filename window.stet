@@ -16,7 +16,7 @@ pub const max_block = 1024
 const lanes = 8
 
 // Where a window starts. Its highest place is then that of a finite double.
-type Base = Int where 0 <= it <= max_position - reach
+pub type Base = Int where 0 <= it <= max_position - reach
 
 // The sum of a block, which is scaled * 2^base units.
 pub data Subtotal { scaled: i128 where -max_scaled <= it <= max_scaled, base: Base }
@@ -25,24 +25,32 @@ const max_scaled: i128 = ((1 << 53) - 1) << 64
 
 // Returns the exact sum, or none if a value isn't finite, is subnormal, or is too small beside the
 // largest. Zeros always fit. If `reads_ahead`, it asks for the memory that follows the block.
-pub inline fn subtotal(block: [F64], reads_ahead: Bool) -> Subtotal? {
+//
+// Neighboring blocks usually fit the same window, so it saves a pass to guess the last one's base.
+pub inline fn subtotal(block: [F64], guess: Base?, reads_ahead: Bool) -> Subtotal? {
   require block.size <= max_block
 
-  if block.size >= lanes { return subtotal_of_rows(block, reads_ahead) }
+  if block.size >= lanes { return subtotal_of_rows(block, guess, reads_ahead) }
 
   var padded = [0.0; lanes]
   for at, value in block { padded[at] = value }
-  subtotal_of_rows(padded, false)
+  subtotal_of_rows(padded, guess, false)
+}
+
+simd fn subtotal_of_rows(block: [F64], guess: Base?, reads_ahead: Bool) -> Subtotal? {
+  require lanes <= block.size <= max_block
+
+  if guess is some(base) and subtotal_at(block, base, reads_ahead) is some(found) { return found }
+  subtotal_at(block, base_for(block), reads_ahead)
 }
 
 // `high` gets each value without its lowest `reach` bits. `low` gets its lowest 64 bits, and is
 // meant to wrap, since `high` says what's lost. `shifts` gets the bits of every shift's count.
 type Window { low: [u64; lanes], high: [Int; lanes], shifts: [Int; lanes] }
 
-simd fn subtotal_of_rows(block: [F64], reads_ahead: Bool) -> Subtotal? {
+inline fn subtotal_at(block: [F64], base: Base, reads_ahead: Bool) -> Subtotal? {
   require lanes <= block.size <= max_block
 
-  base = base_for(block)
   ahead = if reads_ahead { max_block } else { 0 }
   var window = Window { low: [0; lanes], high: [0; lanes], shifts: [0; lanes] }, at: Size = 0
   while at + lanes <= block.size {
@@ -71,7 +79,7 @@ simd fn subtotal_of_rows(block: [F64], reads_ahead: Bool) -> Subtotal? {
   if shifts < 0 { return none }
 
   below_high = low -% (u64.wrap(high) <<% reach)
-  Subtotal { scaled: (i128(high) << reach) + below_high, base }
+  Subtotal { scaled: i128(high) * (1 << reach) + below_high, base }
 }
 
 inline fn Window.add(edit self, lane: Int, value: F64, base: Base) {

@@ -3,12 +3,18 @@ import ./model
 import ./samples { Mix }
 
 // Returns whether the block fits a window, and checks its subtotal if so.
-fn fits(block: [F64]) -> Bool {
-  found = subtotal(block, true) else return false
+fn fits(block: [F64], guess: Base? = none) -> Bool {
+  found = subtotal(block, guess, true) else return false
   high = Integer.from_int(Int(found.scaled >> 62)).shl(62)
   scaled = high.add(Integer.from_int(Int(found.scaled & ((1 << 62) - 1))))
   expect scaled.shl(found.base) == model.units_in_all(block)
   true
+}
+
+test "a guess, good or bad, changes no answer" {
+  block = samples.values(each(Mix.all), each(3, 11), 1)
+  expected = fits(block)
+  for guess in 0..=max_position - reach { expect fits(block, guess) == expected }
 }
 
 test "a subtotal is exact" (mix: Mix, count: u8, seed: Int) {
