@@ -1,6 +1,9 @@
 import random
 import ./model
+import ./plain
 import ./samples { Mix }
+import ./tally { max_binned_run, min_binned_run }
+import ./window { max_block }
 
 const infinity = F64.infinity()
 const largest = F64.max_value()
@@ -109,24 +112,15 @@ fn all_at_once(values: [F64]) -> Accumulator {
   accumulator
 }
 
-fn through_bins(values: [F64]) -> Accumulator {
-  var accumulator = Accumulator.new()
-  accumulator.add_binned(0, values.size, at => values[at])
-  accumulator
-}
-
-// This compares every bit that they hold, and not just the 53 that a total shows.
-fn holds_the_same(take a: Accumulator, take b: Accumulator) -> Bool {
-  a.units.settle()
-  b.units.settle()
-  a.kind == b.kind and a.units.row == b.units.row
+fn holds_all_of(accumulator: Accumulator, values: [F64]) -> Bool {
+  plain.holds_all_of(accumulator.tally, values)
 }
 
 test "add_all holds what add does, with or without bins" (mix: Mix, extra: u8, seed: Int) {
   values = samples.values(mix, 2 * max_block + min_binned_run - 100 + Int(extra), seed)
   var accumulator = one_by_one(values[..7])
   accumulator.add_all(values[7..])
-  expect holds_the_same(accumulator, one_by_one(values))
+  expect holds_all_of(accumulator, values)
 }
 
 test "add_all agrees with the model on a long run" {
@@ -134,18 +128,16 @@ test "add_all agrees with the model on a long run" {
   expect all_at_once(values).total().bits() == model.sum(values).bits()
 }
 
-test "windows and bins that fill up lose nothing" {
+test "windows that fill up lose nothing" {
   magnitude = each(largest, 2.0.nextafter(0.0), 1.0, F64.smallest_normal().nextafter(0.0))
   values = List.filled(10_001, magnitude * each(1.0, -1.0))
-  expect holds_the_same(all_at_once(values), one_by_one(values))
-  expect holds_the_same(through_bins(values), one_by_one(values))
+  expect holds_all_of(all_at_once(values), values)
 }
 
-test "every bin is poured into the right place" {
+test "every exponent goes into the right place" {
   sign = each(1.0, -1.0)
   values = List.filled_by(3 * 2098, i => (sign * 1.7).ldexp(i / 3 - 1074))
-  expect holds_the_same(all_at_once(values), one_by_one(values))
-  expect holds_the_same(through_bins(values), one_by_one(values))
+  expect holds_all_of(all_at_once(values), values)
 }
 
 test "a long run follows the rule for infinities and NaN, wherever they are" {
@@ -153,16 +145,14 @@ test "a long run follows the rule for infinities and NaN, wherever they are" {
   values[each(0, 1, min_binned_run)] = each(infinity, -infinity, F64.nan())
   values[each(2, 3)] = each(1.0, infinity, -infinity)
   expect all_at_once(values).total().bits() == model.sum(values).bits()
-  expect through_bins(values).total().bits() == model.sum(values).bits()
 }
 
 test "a run can go from windows to bins and back" {
   values = samples.values(:ocean, 3000, 4)
     + samples.values(:any_finite, 3000, 5)
     + samples.values(:ocean, max_binned_run + 3001, 6)
-  expected = one_by_one(values)
-  expect holds_the_same(all_at_once(values), expected)
-  expect holds_the_same(computed_in_shares(values, 1), expected)
+  expect holds_all_of(all_at_once(values), values)
+  expect holds_all_of(computed_in_shares(values, 1), values)
 }
 
 expect sum([]).bits() == 0
@@ -178,13 +168,13 @@ fn computed_in_shares(values: [F64], shares: Int) -> Accumulator {
 test "any number of shares holds the same" (mix: Mix, count: u8, shares: u8, seed: Int) {
   values = samples.values(mix, count, seed)
   shared = computed_in_shares(values, Int(shares) + 1)
-  expect holds_the_same(shared, one_by_one(values))
+  expect holds_all_of(shared, values)
 }
 
 test "shares that are long enough for bins hold the same" {
   values = samples.values(each(Mix.all), 3 * min_binned_run + 2, 3)
   shared = computed_in_shares(values, each(1, 2, 3, 4, max_shares))
-  expect holds_the_same(shared, one_by_one(values))
+  expect holds_all_of(shared, values)
 }
 
 test "infinities in different shares meet" {
