@@ -31,7 +31,7 @@ pub fn accumulate(values: [F64]) -> Accumulator {
 // Adds `value_at(i)` for each i in `0..count`, on all cores, without making a list of them.
 pub fn accumulate_by(count: Size, value_at: pure fn(Size) -> F64) -> Accumulator {
   in_shares(count, shares_for(count), (edit own, start, end) => {
-    own.add_computed(start, end, value_at)
+    own.add_computed(end - start, at => value_at(start + at))
   })
 }
 

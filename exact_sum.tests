@@ -2,8 +2,7 @@ import random
 import ./model
 import ./plain
 import ./samples { Mix }
-import ./tally { max_binned_run, min_binned_run }
-import ./window { max_block }
+import ./tally { max_binned_run, min_long_run }
 
 const infinity = F64.infinity()
 const largest = F64.max_value()
@@ -116,11 +115,12 @@ fn holds_all_of(accumulator: Accumulator, values: [F64]) -> Bool {
   plain.holds_all_of(accumulator.tally, values)
 }
 
-test "add_all holds what add does, with or without bins" (mix: Mix, extra: u8, seed: Int) {
-  values = samples.values(mix, 2 * max_block + min_binned_run - 100 + Int(extra), seed)
+test "a run holds what add does, short or long" (mix: Mix, extra: u8, seed: Int) {
+  values = samples.values(mix, min_long_run - 100 + 4 * Int(extra), seed)
   var accumulator = one_by_one(values[..7])
   accumulator.add_all(values[7..])
   expect holds_all_of(accumulator, values)
+  expect holds_all_of(accumulate_by(values.size, at => values[at]), values)
 }
 
 test "add_all agrees with the model on a long run" {
@@ -141,8 +141,8 @@ test "every exponent goes into the right place" {
 }
 
 test "a long run follows the rule for infinities and NaN, wherever they are" {
-  var values = List.filled(min_binned_run + 1, 1.0)
-  values[each(0, 1, min_binned_run)] = each(infinity, -infinity, F64.nan())
+  var values = List.filled(min_long_run + 1, 1.0)
+  values[each(0, 1, min_long_run)] = each(infinity, -infinity, F64.nan())
   values[each(2, 3)] = each(1.0, infinity, -infinity)
   expect all_at_once(values).total().bits() == model.sum(values).bits()
 }
@@ -150,7 +150,7 @@ test "a long run follows the rule for infinities and NaN, wherever they are" {
 test "a run can go from windows to bins and back" {
   values = samples.values(:ocean, 3000, 4)
     + samples.values(:any_finite, 3000, 5)
-    + samples.values(:ocean, max_binned_run + 3001, 6)
+    + samples.values(:ocean, max_binned_run + 9001, 6)
   expect holds_all_of(all_at_once(values), values)
   expect holds_all_of(computed_in_shares(values, 1), values)
 }
@@ -161,7 +161,7 @@ expect accumulate_by(100, i => F64(i + 1)).total() == 5050.0
 
 fn computed_in_shares(values: [F64], shares: Int) -> Accumulator {
   in_shares(values.size, shares, (edit own, start, end) => {
-    own.add_computed(start, end, at => values[at])
+    own.add_computed(end - start, at => values[start + at])
   })
 }
 
@@ -172,7 +172,7 @@ test "any number of shares holds the same" (mix: Mix, count: u8, shares: u8, see
 }
 
 test "shares that are long enough for bins hold the same" {
-  values = samples.values(each(Mix.all), 3 * min_binned_run + 2, 3)
+  values = samples.values(each(Mix.all), 3 * min_long_run + 2, 3)
   shared = computed_in_shares(values, each(1, 2, 3, 4, max_shares))
   expect holds_all_of(shared, values)
 }

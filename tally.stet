@@ -8,7 +8,7 @@ import ./rounding
 import ./window { Base, max_block }
 
 // For fewer values than this, clearing and reading the bins takes more time than they save.
-pub const min_binned_run = 4096
+pub const min_long_run = 4096
 
 // After this many values have gone through bins, a window gets another try.
 pub const max_binned_run = 1 << 17
@@ -16,8 +16,13 @@ pub const max_binned_run = 1 << 17
 // How many values ahead to ask for memory. The processor's own guess stops at the end of each page.
 const prefetch_distance = 512
 
-// Computed values are added in small blocks, so that the memory they come from is read meanwhile.
-const computed_block = 128
+// One core gets memory faster from several places at once than from one. So a long run is cut into
+// strips, and each step takes a short piece from every strip. These sizes were found by timing.
+const list_strips = 2
+const list_piece = 128
+const computed_strips = 8
+const computed_piece = 16
+const computed_block = computed_strips * computed_piece
 
 pub type Tally {
   // The sum of the finite values.
@@ -57,13 +62,24 @@ pub fn Tally.add_all(edit self, values: [F64]) {
   claim never allocates
   claim never panics except [limbs.out_of_range]
 
-  @add_run(
-    0,
-    values.size,
-    max_block,
+  length = strip_length(values.size, list_strips, list_piece)
+  @add_strips(
+    length,
+    list_strips,
+    list_piece,
     at => read_ahead(values, at),
-    (edit own, start, end) => { own.add_block(values[start..end], true) },
+    (edit own, done) => {
+      var fitted = true
+      for strip in 0..list_strips {
+        first = strip * length + done
+        if not own.add_block(values[first..first + list_piece], true) { fitted = false }
+      }
+
+      fitted
+    },
   )
+
+  for block in values[list_strips * length..].chunks(max_block) { _ = @add_block(block, true) }
 }
 
 inline fn read_ahead(values: [F64], at: Size) -> F64 {
@@ -71,37 +87,49 @@ inline fn read_ahead(values: [F64], at: Size) -> F64 {
   values[at]
 }
 
-pub inline fn Tally.add_computed(
-  edit self,
-  start: Size,
-  end: Size,
-  value_at: pure fn(Size) -> F64,
-) {
+pub inline fn Tally.add_computed(edit self, count: Size, value_at: pure fn(Size) -> F64) {
   var block = [0.0; computed_block]
-  @add_run(start, end, computed_block, value_at, (edit own, first, last) => {
-    for at in 0..last - first { block[at] = value_at(first + at) }
-    own.add_block(block[..last - first], false)
+  length = strip_length(count, computed_strips, computed_piece)
+  @add_strips(length, computed_strips, computed_piece, value_at, (edit own, done) => {
+    for strip in 0..computed_strips {
+      for k in 0..computed_piece {
+        block[strip * computed_piece + k] = value_at(strip * length + done + k)
+      }
+    }
+
+    own.add_block(block, false)
   })
+
+  for first in computed_strips * length..count by computed_block {
+    size = min(count - first, computed_block)
+    for k in 0..size { block[k] = value_at(first + k) }
+    _ = @add_block(block[..size], false)
+  }
 }
 
-// Adds a block at a time. Where the blocks keep missing their windows, it goes through bins.
-inline fn Tally.add_run(
+// A strip is a whole number of pieces. A short run isn't cut into strips at all.
+inline fn strip_length(count: Size, strips: Size, piece: Size) -> Size {
+  if count < min_long_run { 0 } else { count / (strips * piece) * piece }
+}
+
+// Adds strips that lie end to end. `add_step` adds the next piece of each, and says whether they
+// fitted windows. Where they keep missing, the values go through bins for a while.
+inline fn Tally.add_strips(
   edit self,
-  start: Size,
-  end: Size,
-  block_size: Size,
+  length: Size,
+  strips: Size,
+  piece: Size,
   value_at: pure fn(Size) -> F64,
-  add_block: fn(edit Tally, Size, Size) -> Bool,
+  add_step: fn(edit Tally, Size) -> Bool,
 ) {
-  var at = start, last_fitted = true
-  while at < end {
-    block_end = min(at + block_size, end)
-    fitted = add_block(edit self, at, block_end)
-    at = block_end
-    if not fitted and not last_fitted and end - at >= min_binned_run {
-      binned_end = min(at + max_binned_run, end)
-      @add_binned(at, binned_end, value_at)
-      at = binned_end
+  var done = 0, last_fitted = true
+  while done + piece <= length {
+    fitted = add_step(edit self, done)
+    done += piece
+    if not fitted and not last_fitted and (length - done) * strips >= min_long_run {
+      count = min(length - done, max_binned_run / strips)
+      @add_binned(strips, count, (strip, at) => value_at(strip * length + done + at))
+      done += count
     }
 
     last_fitted = fitted
@@ -125,18 +153,20 @@ fn Tally.add_block(edit self, block: [F64], reads_ahead: Bool) -> Bool {
   true
 }
 
-fn Tally.add_binned(edit self, start: Size, end: Size, value_at: pure fn(Size) -> F64) {
+fn Tally.add_binned(edit self, strips: Size, count: Size, value_at: pure fn(Size, Size) -> F64) {
+  require count % 2 == 0
+
   // Neighbors often share an exponent. With a set of bins each, they needn't wait for each other.
-  var even = Bins.new(), odd = Bins.new(), at = start
-  while at + 2 <= end {
-    @add_through(edit even, value_at(at))
-    @add_through(edit odd, value_at(at + 1))
-    at += 2
+  var even = Bins.new(), odd = Bins.new()
+  for strip in 0..strips {
+    for pair in 0..count / 2 {
+      @add_through(edit even, value_at(strip, 2 * pair))
+      @add_through(edit odd, value_at(strip, 2 * pair + 1))
+    }
   }
 
   even.pour_all(edit @units)
   odd.pour_all(edit @units)
-  if at < end { @add(value_at(at)) }
 }
 
 inline fn Tally.add_through(edit self, edit bins: Bins, value: F64) {
