@@ -46,3 +46,17 @@ pub spec fn magnitude_in(bits: Int) -> Int {
   fraction = bits % (1 << 52)
   if exponent <= 0 { fraction } else { ((1 << 52) + fraction) * (1 << (exponent - 1)) }
 }
+
+// Infinities and NaN count for nothing here, since kind.stet keeps track of them.
+pub spec fn units_in_finite(value: F64) -> Int {
+  if value.is_finite() { units_in(value.bits()) } else { 0 }
+}
+
+// The units in the first `count` values.
+pub spec fn units_in_all(values: [F64], count: Int) -> Int {
+  if 1 <= count <= values.size {
+    units_in_all(values, count - 1) + units_in_finite(values[count - 1])
+  } else {
+    0
+  }
+}

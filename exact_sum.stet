@@ -6,8 +6,8 @@ pub module
 must only panic explicitly
 
 import parallel
-import ./doubles
-import ./kind { kind_of, kind_of_negation, kind_of_sum }
+import ./doubles { units_in_finite }
+import ./kind { Kind, kind_of, kind_of_negation, kind_of_sum }
 import ./limbs
 import ./rounding
 import ./tally { Tally }
@@ -17,6 +17,9 @@ const min_share = 1 << 17
 
 // This keeps a large machine busy, and bounds the memory for accumulators that wait to be merged.
 const max_shares = 512
+
+// Values that come one at a time wait until there are this many, and then go in as a block.
+const batch_size = 128
 
 // Returns the exact sum, rounded once, as `Accumulator.total` describes. It uses all cores.
 pub fn sum(values: [F64]) -> F64 { accumulate(values).total() }
@@ -53,24 +56,42 @@ inline fn in_shares(count: Size, shares: Int, add: pure fn(edit Tally, Size, Siz
   Accumulator { tally: whole }
 }
 
-// The exact sum of any doubles. It's a plain value of about 550 bytes, with nothing on the heap.
-pub type Accumulator { tally: Tally }
+// The exact sum of any doubles. It's a plain value of about 1.6 KB, with nothing on the heap.
+pub type Accumulator {
+  // The first `waiting` values of the batch are part of the sum, but aren't in the tally yet.
+  waiting: Int where 0 <= it < batch_size = 0,
+  batch: [F64; batch_size] = [0.0; batch_size],
+  tally: Tally,
+}
 
-pub fn Accumulator.new() -> Accumulator {
-  claim result.tally.units.value() == 0 and result.tally.kind == :finite
+// The sum of the finite values, in units (see doubles.stet).
+spec fn Accumulator.units(self) -> Int {
+  @tally.units.value() + doubles.units_in_all(@batch, @waiting)
+}
+
+spec fn Accumulator.kind(self) -> Kind {
+  kind_of_sum(@tally.kind, kind.kind_of_all(@batch, @waiting))
+}
+
+pub inline fn Accumulator.new() -> Accumulator {
+  tested claim result.units() == 0 and result.kind() == :finite
 
   Accumulator { tally: Tally.new() }
 }
 
-pub fn Accumulator.add(edit self, value: F64) {
-  claim @tally.units.value()
-    == (old @tally).units.value()
-      + if value.is_finite() { doubles.units_in(value.bits()) } else { 0 }
-  claim @tally.kind == kind_of_sum((old @tally).kind, kind_of(value))
+pub inline fn Accumulator.add(edit self, value: F64) {
+  tested claim @units() == (old self).units() + units_in_finite(value)
+  tested claim @kind() == kind_of_sum((old self).kind(), kind_of(value))
   claim never allocates
   claim never panics except [limbs.out_of_range]
 
-  @tally.add(value)
+  @batch[@waiting] = value
+  if @waiting + 1 < batch_size {
+    @waiting += 1
+  } else {
+    _ = @tally.add_block(@batch, false)
+    @waiting = 0
+  }
 }
 
 // Adds each value, on this thread. It's faster than calling `add` for each.
@@ -78,28 +99,37 @@ pub fn Accumulator.add_all(edit self, values: [F64]) {
   claim never allocates
   claim never panics except [limbs.out_of_range]
 
+  end = @waiting + values.size
+  if end < batch_size {
+    @batch[@waiting..end].copy_from(values)
+    @waiting = end
+    return
+  }
+
+  if @waiting > 0 { _ = @tally.add_block(@batch[..@waiting], false) }
+  @waiting = 0
   @tally.add_all(values)
 }
 
 // Adds all that another accumulator holds, with no rounding.
 pub fn Accumulator.merge(edit self, other: Accumulator) {
-  claim @tally.units.value() == (old @tally).units.value() + other.tally.units.value()
-  claim @tally.kind == kind_of_sum((old @tally).kind, other.tally.kind)
+  tested claim @units() == (old self).units() + other.units()
+  tested claim @kind() == kind_of_sum((old self).kind(), other.kind())
   claim never allocates
   claim never panics except [limbs.out_of_range]
 
-  @tally.merge(other.tally)
+  @tally.merge(other.whole())
 }
 
 // Takes away all that another accumulator holds, with no rounding. This finds a difference that's
 // too small to show in the two totals. It's the same as adding the negation of each of its values.
 pub fn Accumulator.subtract(edit self, other: Accumulator) {
-  claim @tally.units.value() == (old @tally).units.value() - other.tally.units.value()
-  claim @tally.kind == kind_of_sum((old @tally).kind, kind_of_negation(other.tally.kind))
+  tested claim @units() == (old self).units() - other.units()
+  tested claim @kind() == kind_of_sum((old self).kind(), kind_of_negation(other.kind()))
   claim never allocates
   claim never panics except [limbs.out_of_range]
 
-  @tally.subtract(other.tally)
+  @tally.subtract(other.whole())
 }
 
 // Returns the sum so far, rounded to the nearest double, with ties going to even.
@@ -108,14 +138,21 @@ pub fn Accumulator.subtract(edit self, other: Accumulator) {
 // an infinity, it's that infinity. A sum of finite values is only infinite if the whole of it is
 // too large for a double, and a sum of zero is +0.
 pub fn Accumulator.total(self) -> F64 {
-  claim if @tally.kind == :finite {
-    rounding.rounds_to(@tally.units.value(), result.bits())
+  tested claim if @kind() == :finite {
+    rounding.rounds_to(@units(), result.bits())
   } else {
-    kind_of(result) == @tally.kind
+    kind_of(result) == @kind()
   }
 
   claim never allocates
   claim never panics except [limbs.out_of_range]
 
-  @tally.total()
+  @whole().total()
+}
+
+// Returns a tally that has the waiting values too.
+fn Accumulator.whole(self) -> Tally {
+  var whole = @tally
+  if @waiting > 0 { _ = whole.add_block(@batch[..@waiting], false) }
+  whole
 }

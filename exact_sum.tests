@@ -112,7 +112,7 @@ fn all_at_once(values: [F64]) -> Accumulator {
 }
 
 fn holds_all_of(accumulator: Accumulator, values: [F64]) -> Bool {
-  plain.holds_all_of(accumulator.tally, values)
+  plain.holds_all_of(accumulator.whole(), values)
 }
 
 test "a run holds what add does, short or long" (mix: Mix, extra: u8, seed: Int) {
@@ -121,6 +121,36 @@ test "a run holds what add does, short or long" (mix: Mix, extra: u8, seed: Int)
   accumulator.add_all(values[7..])
   expect holds_all_of(accumulator, values)
   expect holds_all_of(accumulate_by(values.size, at => values[at]), values)
+}
+
+test "add holds every value, wherever its batch ends" (mix: Mix, count: u8, seed: Int) {
+  values = samples.values(mix, 2 * Int(count), seed)
+  expect holds_all_of(one_by_one(values), values)
+}
+
+type Call = add | add_all | merge | subtract | merge_copy
+
+test "any calls in any order lose nothing" (calls: List<(Call, u8)>, mix: Mix, seed: Int) {
+  var accumulator = Accumulator.new(), added = List<F64>()
+  for (call, count) in calls {
+    values = samples.values(mix, count, seed)
+    match call {
+      :add => for value in values { accumulator.add(value) }
+      :add_all => accumulator.add_all(values)
+      :merge => accumulator.merge(one_by_one(values))
+      :subtract => accumulator.subtract(accumulate(values.map(value => -value)))
+      :merge_copy => {
+        accumulator.merge(copy accumulator)
+        accumulator.subtract(accumulate(added))
+        accumulator.add_all(values)
+      }
+    }
+
+    added.extend(values)
+    expect holds_all_of(accumulator, added)
+  }
+
+  expect accumulator.total().bits() == model.sum(added).bits()
 }
 
 test "add_all agrees with the model on a long run" {

@@ -27,6 +27,15 @@ pub table kind_of_negation(kind: Kind) -> Kind {
   :finite or :nan => kind
 }
 
+// The kind of the sum of the first `count` values.
+pub spec fn kind_of_all(values: [F64], count: Int) -> Kind {
+  if 1 <= count <= values.size {
+    kind_of_sum(kind_of_all(values, count - 1), kind_of(values[count - 1]))
+  } else {
+    :finite
+  }
+}
+
 // Neither order nor grouping matters.
 claim every a: Kind, b: Kind { kind_of_sum(a, b) == kind_of_sum(b, a) }
 

@@ -137,7 +137,7 @@ inline fn Tally.add_strips(
 }
 
 // Returns whether the values fitted a window. They're added either way.
-fn Tally.add_block(edit self, block: [F64], reads_ahead: Bool) -> Bool {
+pub fn Tally.add_block(edit self, block: [F64], reads_ahead: Bool) -> Bool {
   require block.size <= max_block
 
   subtotal = window.subtotal(block, @last_base, reads_ahead) else {
