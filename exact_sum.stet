@@ -11,6 +11,7 @@ import ./kind { Kind, kind_of, kind_of_negation, kind_of_sum }
 import ./limbs
 import ./rounding
 import ./tally { Tally }
+import ./window { max_block }
 
 // A thread takes at least this many values at a time, so that emptying its bins costs little.
 const min_share = 1 << 17
@@ -19,20 +20,38 @@ const min_share = 1 << 17
 const max_shares = 512
 
 // Values that come one at a time wait until there are this many, and then go in as a block.
-const batch_size = 128
+const batch_size = 80
 
 // Returns the exact sum, rounded once, as `Accumulator.total` describes. It uses all cores.
-pub fn sum(values: [F64]) -> F64 { accumulate(values).total() }
+pub fn sum(values: [F64]) -> F64 {
+  if values.size <= max_block { return tally.total_of_block(values, true) }
+  accumulate(values).total()
+}
 
 // Adds the values on all cores, and leaves the sum unrounded.
 pub fn accumulate(values: [F64]) -> Accumulator {
+  if values.size < 2 * min_share {
+    var own = Accumulator.new()
+    own.add_all(values)
+    return own
+  }
+
   in_shares(values.size, shares_for(values.size), (edit own, start, end) => {
     own.add_all(values[start..end])
   })
 }
 
 // Adds `value_at(i)` for each i in `0..count`, on all cores, without making a list of them.
-pub fn accumulate_by(count: Size, value_at: pure fn(Size) -> F64) -> Accumulator {
+pub inline fn accumulate_by(count: Size, value_at: pure fn(Size) -> F64) -> Accumulator {
+  if count >= batch_size { return accumulate_many(count, value_at) }
+
+  var few = Accumulator.new()
+  for at in 0..count { few.batch[at] = value_at(at) }
+  few.waiting = count
+  few
+}
+
+fn accumulate_many(count: Size, value_at: pure fn(Size) -> F64) -> Accumulator {
   in_shares(count, shares_for(count), (edit own, start, end) => {
     own.add_computed(end - start, at => value_at(start + at))
   })
@@ -42,6 +61,12 @@ fn shares_for(count: Size) -> Int { (count / min_share).clamp(1, max_shares) }
 
 inline fn in_shares(count: Size, shares: Int, add: pure fn(edit Tally, Size, Size)) -> Accumulator {
   require 1 <= shares <= max_shares
+
+  if shares == 1 {
+    var own = Tally.new()
+    add(edit own, 0, count)
+    return Accumulator { tally: own }
+  }
 
   share_size = count.ceil_div(shares)
   filled = parallel.filled_by(shares, share => {
@@ -56,7 +81,7 @@ inline fn in_shares(count: Size, shares: Int, add: pure fn(edit Tally, Size, Siz
   Accumulator { tally: whole }
 }
 
-// The exact sum of any doubles. It's a plain value of about 1.6 KB, with nothing on the heap.
+// The exact sum of any doubles. It's a plain value of about 1.2 KB, with nothing on the heap.
 pub type Accumulator {
   // The first `waiting` values of the batch are part of the sum, but aren't in the tally yet.
   waiting: Int where 0 <= it < batch_size = 0,
@@ -107,6 +132,7 @@ pub fn Accumulator.add_all(edit self, values: [F64]) {
   }
 
   if @waiting > 0 { _ = @tally.add_block(@batch[..@waiting], false) }
+
   @waiting = 0
   @tally.add_all(values)
 }
@@ -147,6 +173,7 @@ pub fn Accumulator.total(self) -> F64 {
   claim never allocates
   claim never panics except [limbs.out_of_range]
 
+  if not @tally.is_used { return tally.total_of_block(@batch[..@waiting], false) }
   @whole().total()
 }
 

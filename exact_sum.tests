@@ -53,6 +53,7 @@ test "any three odd values agree with the model, however they're split" {
       for c in odd_values {
         expected = model.sum([a, b, c]).bits()
         expect total_of([a, b, c]).bits() == expected
+        expect sum([a, b, c]).bits() == expected
 
         var merged = one_by_one([a]), subtracted = one_by_one([a])
         merged.merge(one_by_one([b, c]))
@@ -188,6 +189,23 @@ test "a run can go from windows to bins and back" {
 expect sum([]).bits() == 0
 expect sum([1e100, 1.0, -1e100]) == 1.0
 expect accumulate_by(100, i => F64(i + 1)).total() == 5050.0
+
+test "a short sum agrees with the model, however it's given" (mix: Mix, count: u8, seed: Int) {
+  values = samples.values(mix, count, seed)
+  expected = model.sum(values).bits()
+  expect sum(values).bits() == expected
+  expect accumulate(values).total().bits() == expected
+  expect accumulate_by(values.size, at => values[at]).total().bits() == expected
+}
+
+test "sums on either side of each limit agree with the model" {
+  count = each(batch_size, max_block, min_long_run) + each(-1, 0, 1)
+  values = samples.values(each(Mix.ocean, Mix.cancelling), count, 7)
+  expected = model.sum(values).bits()
+  expect sum(values).bits() == expected
+  expect total_of(values).bits() == expected
+  expect accumulate_by(count, at => values[at]).total().bits() == expected
+}
 
 fn computed_in_shares(values: [F64], shares: Int) -> Accumulator {
   in_shares(values.size, shares, (edit own, start, end) => {

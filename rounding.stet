@@ -6,6 +6,7 @@ import ./doubles {
   Significand, fraction_bits, magnitude_in, max_position, sign_bit, significand_bits,
 }
 import ./limbs { Limbs, Row, is_settled, limb_bits, top, value_below, weight }
+import ./window { Subtotal }
 
 // Returns the nearest double, or of two that are equally near, the one whose significand is even.
 // As in IEEE 754, a number that rounds to 2^1024 or more becomes an infinity. Zero becomes +0.
@@ -21,6 +22,30 @@ pub fn nearest_double(exact: Limbs) -> F64 {
   units.settle()
   proof top_has_the_sign(units.row)
   F64.from_bits(rounded_bits(units.row) | sign_bit)
+}
+
+// Rounds a block's sum in the same way, with no row of limbs.
+pub inline fn nearest_to_subtotal(subtotal: Subtotal) -> F64 {
+  tested claim rounds_to(subtotal.scaled * (1 << subtotal.base), result.bits())
+
+  if subtotal.scaled == 0 { return 0.0 }
+
+  sign = if subtotal.scaled < 0 { sign_bit } else { 0 }
+  magnitude = subtotal.scaled.abs()
+  high = u64(magnitude >> 64)
+  width = if high != 0 { 64 + high.bit_width() } else { u64(magnitude).bit_width() }
+  position = max(subtotal.base + width - significand_bits, 0)
+  if position > max_position { return F64.from_bits(F64.infinity().bits() | sign) }
+
+  dropped = position - subtotal.base
+  significand = if dropped <= 0 {
+    u64(magnitude << -dropped)
+  } else {
+    // Just under a half is added, or a whole half if that makes a tie go to even.
+    u64((magnitude + (i128(1) << (dropped - 1)) - 1 + ((magnitude >> dropped) & 1)) >> dropped)
+  }
+
+  F64.from_bits(((u64(position) << fraction_bits) + significand) | sign)
 }
 
 fn rounded_bits(digits: Row) -> u64 {

@@ -1,6 +1,7 @@
 import big { Integer }
 import ./limbs { Addend, Shift }
 import ./model
+import ./window { Base }
 
 // Rounds the sum of each addend * 2^shift, and checks the answer against the model's.
 fn checked(terms: [(Addend, Shift)]) -> F64 {
@@ -56,5 +57,34 @@ test "infinity starts half a step above the largest double" {
   for shift in 2046..2080 {
     expect checked([(1 << 52, shift)]) == F64.infinity()
     expect checked([(-1 << 52, shift)]) == -F64.infinity()
+  }
+}
+
+// Rounds (high * 2^64 + low) * 2^base as a subtotal, and checks the answer against the model's.
+fn check_subtotal(high: Int, low: u64, base: Base) {
+  scaled = i128(high) * (1 << 64) + low
+  exact = Integer.from_int(high)
+    .shl(64)
+    .add(Integer.from_int(Int(low >> 1)).shl(1))
+    .add(Integer.from_int(Int(low & 1)))
+  for sign in [1, -1] {
+    expected = model.rounded(exact.mul_int(sign).shl(base))
+    expect nearest_to_subtotal(Subtotal { scaled: scaled * sign, base }).bits() == expected.bits()
+  }
+}
+
+test "any subtotal rounds as the model says" (high: i32, shift: u8, low: u64, base: Base) {
+  check_subtotal(Int(high) << (shift % 21), low, base)
+}
+
+test "a subtotal of any width rounds ties to even, from subnormals to infinity" {
+  base = each(0, 1, 30, 1000, 1981, 1991)
+  significand = each(1 << 52, (1 << 52) + 1, all_ones)
+  for width in 1..117 {
+    whole = (i128(significand) << 64) >> (117 - width)
+    half = if width > 53 { i128(1) << (width - 54) } else { 0 }
+    for scaled in [whole - 1, whole, whole + half - 1, whole + half, whole + half + 1] {
+      check_subtotal(Int(scaled >> 64), u64.wrap(scaled), base)
+    }
   }
 }

@@ -28,11 +28,14 @@ pub type Tally {
   // The sum of the finite values.
   pub readonly units: Limbs,
   pub readonly kind: Kind,
+  // Until something has been added, a total needn't look at the limbs.
+  pub readonly is_used: Bool = false,
   // Where the last block's window was, if it fitted one.
   last_base: Base? = none,
 }
+  claim @is_used or (@units.value() == 0 and @kind == :finite)
 
-pub fn Tally.new() -> Tally {
+pub inline fn Tally.new() -> Tally {
   claim result.units.value() == 0 and result.kind == :finite
 
   Tally { units: Limbs.zero(), kind: :finite }
@@ -45,6 +48,7 @@ pub fn Tally.add(edit self, value: F64) {
   claim never allocates
   claim never panics except [limbs.out_of_range]
 
+  @is_used = true
   head = doubles.head_of(value)
   if not doubles.is_finite(head) {
     @kind = kind_of_sum(@kind, kind_of(value))
@@ -142,15 +146,20 @@ pub fn Tally.add_block(edit self, block: [F64], reads_ahead: Bool) -> Bool {
 
   subtotal = window.subtotal(block, @last_base, reads_ahead) else {
     @last_base = none
-    for value in block { @add(value) }
+    @add_each(block)
     return false
   }
 
+  @is_used = true
   @last_base = subtotal.base
   @units.add(Int(subtotal.scaled & 0xffff_ffff), subtotal.base)
   @units.add(Int((subtotal.scaled >> 32) & 0xffff_ffff), subtotal.base + 32)
   @units.add(Int(subtotal.scaled >> 64), subtotal.base + 64)
   true
+}
+
+fn Tally.add_each(edit self, values: [F64]) {
+  for value in values { @add(value) }
 }
 
 fn Tally.add_binned(edit self, strips: Size, count: Size, value_at: pure fn(Size, Size) -> F64) {
@@ -165,6 +174,7 @@ fn Tally.add_binned(edit self, strips: Size, count: Size, value_at: pure fn(Size
     }
   }
 
+  @is_used = true
   even.pour_all(edit @units)
   odd.pour_all(edit @units)
 }
@@ -182,6 +192,7 @@ pub fn Tally.merge(edit self, other: Tally) {
   claim never allocates
   claim never panics except [limbs.out_of_range]
 
+  @is_used = true
   @units.merge(other.units)
   @kind = kind_of_sum(@kind, other.kind)
 }
@@ -213,4 +224,17 @@ pub fn Tally.total(self) -> F64 {
     :minus_infinity => -F64.infinity()
     :nan => F64.nan()
   }
+}
+
+// Returns the total of just this block. If it fits a window, that needs no row of limbs.
+pub fn total_of_block(block: [F64], reads_ahead: Bool) -> F64 {
+  require block.size <= max_block
+
+  if window.subtotal(block, none, reads_ahead) is some(subtotal) {
+    return rounding.nearest_to_subtotal(subtotal)
+  }
+
+  var tally = Tally.new()
+  tally.add_each(block)
+  tally.total()
 }
