@@ -37,6 +37,17 @@ test "a sum of zero is +0" {
   expect total_of([-1.5, 1.5]).bits() == 0
 }
 
+test "a column of land is +0, unless one of its cells holds something" {
+  land = List.filled(75, each(0.0, -0.0))
+  expect sum(land).bits() == 0
+  value = each(smallest, -1.0, F64.nan())
+  for at in 0..land.size {
+    var column = copy land
+    column[at] = value
+    expect sum(column).bits() == value.bits()
+  }
+}
+
 test "infinities and NaN follow the stated rule" {
   expect total_of([1.0, F64.nan(), infinity]).is_nan()
   expect total_of([infinity, 1.0, -infinity]).is_nan()

@@ -230,6 +230,9 @@ pub fn Tally.total(self) -> F64 {
 pub fn total_of_block(block: [F64], reads_ahead: Bool) -> F64 {
   require block.size <= max_block
 
+  // A column of land needs no window. Counting is faster than searching, in so few values.
+  if block.first() == 0.0 and block.count(value => value != 0.0) == 0 { return 0.0 }
+
   if window.subtotal(block, none, reads_ahead) is some(subtotal) {
     return rounding.nearest_to_subtotal(subtotal)
   }
