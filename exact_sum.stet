@@ -9,8 +9,7 @@ import parallel
 import ./doubles { units_in_finite }
 import ./kind { Kind, kind_of, kind_of_negation, kind_of_sum }
 import ./limbs
-import ./rounding
-import ./tally { Tally }
+import ./tally { Tally, is_total_of }
 import ./window { max_block }
 
 // A thread takes at least this many values at a time, so that emptying its bins costs little.
@@ -99,18 +98,24 @@ spec fn Accumulator.kind(self) -> Kind {
 }
 
 pub inline fn Accumulator.new() -> Accumulator {
-  tested claim result.units() == 0 and result.kind() == :finite
+  claim result.units() == 0 and result.kind() == :finite
 
   Accumulator { tally: Tally.new() }
 }
 
 pub inline fn Accumulator.add(edit self, value: F64) {
-  tested claim @units() == (old self).units() + units_in_finite(value)
-  tested claim @kind() == kind_of_sum((old self).kind(), kind_of(value))
+  claim @units() == (old self).units() + units_in_finite(value)
+  claim @kind() == kind_of_sum((old self).kind(), kind_of(value))
   claim never allocates
   claim never panics except [limbs.out_of_range]
 
   @batch[@waiting] = value
+  proof doubles.same_units(@batch, old @batch, @waiting)
+  proof kind.same_kind(@batch, old @batch, @waiting)
+  prove doubles.units_in_all(@batch, @waiting + 1)
+    == doubles.units_in_all(old @batch, @waiting) + units_in_finite(value)
+  prove kind.kind_of_all(@batch, @waiting + 1)
+    == kind_of_sum(kind.kind_of_all(old @batch, @waiting), kind_of(value))
   if @waiting + 1 < batch_size {
     @waiting += 1
   } else {
@@ -139,8 +144,8 @@ pub fn Accumulator.add_all(edit self, values: [F64]) {
 
 // Adds all that another accumulator holds, with no rounding.
 pub fn Accumulator.merge(edit self, other: Accumulator) {
-  tested claim @units() == (old self).units() + other.units()
-  tested claim @kind() == kind_of_sum((old self).kind(), other.kind())
+  claim @units() == (old self).units() + other.units()
+  claim @kind() == kind_of_sum((old self).kind(), other.kind())
   claim never allocates
   claim never panics except [limbs.out_of_range]
 
@@ -150,8 +155,8 @@ pub fn Accumulator.merge(edit self, other: Accumulator) {
 // Takes away all that another accumulator holds, with no rounding. This finds a difference that's
 // too small to show in the two totals. It's the same as adding the negation of each of its values.
 pub fn Accumulator.subtract(edit self, other: Accumulator) {
-  tested claim @units() == (old self).units() - other.units()
-  tested claim @kind() == kind_of_sum((old self).kind(), kind_of_negation(other.kind()))
+  claim @units() == (old self).units() - other.units()
+  claim @kind() == kind_of_sum((old self).kind(), kind_of_negation(other.kind()))
   claim never allocates
   claim never panics except [limbs.out_of_range]
 
@@ -164,21 +169,22 @@ pub fn Accumulator.subtract(edit self, other: Accumulator) {
 // an infinity, it's that infinity. A sum of finite values is only infinite if the whole of it is
 // too large for a double, and a sum of zero is +0.
 pub fn Accumulator.total(self) -> F64 {
-  tested claim if @kind() == :finite {
-    rounding.rounds_to(@units(), result.bits())
-  } else {
-    kind_of(result) == @kind()
-  }
-
+  claim is_total_of(result, @units(), @kind())
   claim never allocates
   claim never panics except [limbs.out_of_range]
 
+  proof doubles.same_units(@batch, @batch[..@waiting], @waiting)
+  proof kind.same_kind(@batch, @batch[..@waiting], @waiting)
   if not @tally.is_used { return tally.total_of_block(@batch[..@waiting], false) }
   @whole().total()
 }
 
 // Returns a tally that has the waiting values too.
 fn Accumulator.whole(self) -> Tally {
+  claim result.units.value() == @units() and result.kind == @kind()
+
+  proof doubles.same_units(@batch, @batch[..@waiting], @waiting)
+  proof kind.same_kind(@batch, @batch[..@waiting], @waiting)
   var whole = @tally
   if @waiting > 0 { _ = whole.add_block(@batch[..@waiting], false) }
   whole

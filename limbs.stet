@@ -57,6 +57,20 @@ pub fn Limbs.add(edit self, addend: Addend, shift: Shift) {
   @pending += 1
 }
 
+// Adds wide * 2^shift, in three pieces.
+pub inline fn Limbs.add_wide(edit self, wide: i128, shift: Shift) {
+  require -(1 << 53) < wide >> (2 * limb_bits) < 1 << 53, shift < (top - 3) * limb_bits
+  claim @value() == (old self).value() + wide * (1 << shift)
+
+  low = Int(wide & limb_mask)
+  middle = Int((wide >> limb_bits) & limb_mask)
+  high = Int(wide >> (2 * limb_bits))
+  @add(low, shift)
+  @add(middle, shift + limb_bits)
+  @add(high, shift + 2 * limb_bits)
+  proof three_pieces_add_up(wide, shift, low, middle, high)
+}
+
 // Cuts addend * 2^offset into its lowest digit and the rest.
 inline fn split(addend: Addend, offset: Int) -> (Int, Int) {
   require 0 <= offset < limb_bits

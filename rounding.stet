@@ -6,7 +6,7 @@ import ./doubles {
   Significand, fraction_bits, magnitude_in, max_position, sign_bit, significand_bits,
 }
 import ./limbs { Limbs, Row, is_settled, limb_bits, top, value_below, weight }
-import ./window { Subtotal }
+import ./window { Base, Subtotal }
 
 // Returns the nearest double, or of two that are equally near, the one whose significand is even.
 // As in IEEE 754, a number that rounds to 2^1024 or more becomes an infinity. Zero becomes +0.
@@ -26,26 +26,58 @@ pub fn nearest_double(exact: Limbs) -> F64 {
 
 // Rounds a block's sum in the same way, with no row of limbs.
 pub inline fn nearest_to_subtotal(subtotal: Subtotal) -> F64 {
-  tested claim rounds_to(subtotal.scaled * (1 << subtotal.base), result.bits())
+  claim rounds_to(subtotal.scaled * (1 << subtotal.base), result.bits())
 
   if subtotal.scaled == 0 { return 0.0 }
 
   sign = if subtotal.scaled < 0 { sign_bit } else { 0 }
-  magnitude = subtotal.scaled.abs()
-  high = u64(magnitude >> 64)
-  width = if high != 0 { 64 + high.bit_width() } else { u64(magnitude).bit_width() }
-  position = max(subtotal.base + width - significand_bits, 0)
-  if position > max_position { return F64.from_bits(F64.infinity().bits() | sign) }
+  proof sign_stays(subtotal.scaled, subtotal.base)
+  F64.from_bits(rounded_bits_of_scaled(subtotal.scaled.abs(), subtotal.base) | sign)
+}
 
-  dropped = position - subtotal.base
-  significand = if dropped <= 0 {
-    u64(magnitude << -dropped)
-  } else {
-    // Just under a half is added, or a whole half if that makes a tie go to even.
-    u64((magnitude + (i128(1) << (dropped - 1)) - 1 + ((magnitude >> dropped) & 1)) >> dropped)
+// Rounds magnitude * 2^base units.
+inline fn rounded_bits_of_scaled(magnitude: i128, base: Base) -> u64 {
+  require 0 < magnitude < 1 << 117
+  claim is_nearest(magnitude * (1 << base), result)
+
+  width = width_of(magnitude)
+  position = max(base + width - significand_bits, 0)
+  spec number = magnitude * (1 << base)
+  proof width_after_shift(magnitude, width, base)
+  proof fits_at_position(number, base + width, position)
+  if position > max_position {
+    proof too_large(number, position)
+    return F64.infinity().bits()
   }
 
-  F64.from_bits(((u64(position) << fraction_bits) + significand) | sign)
+  dropped = position - base
+  significand = if dropped <= 0 {
+    proof nothing_is_dropped(magnitude, base, position)
+    magnitude << -dropped
+  } else {
+    proof rounds_by_adding(magnitude, base, dropped)
+    shifted_to_nearest(magnitude, dropped)
+  }
+
+  (u64(position) << fraction_bits) + u64(significand)
+}
+
+inline fn width_of(magnitude: i128) -> Int {
+  require magnitude > 0
+  claim 1 <= result <= 127 and has_width(magnitude, result)
+
+  high = u64(magnitude >> 64)
+  proof if high != 0 { shift_of_sum(64, high.bit_width()) }
+  proof if high != 0 { shift_of_sum(64, high.bit_width() - 1) }
+  if high != 0 { 64 + high.bit_width() } else { u64(magnitude).bit_width() }
+}
+
+inline fn shifted_to_nearest(magnitude: i128, dropped: Int) -> i128 {
+  require 0 < magnitude < 1 << 117, 1 <= dropped <= 64
+  claim result == divided_to_nearest(magnitude, 1 << dropped) by { cases dropped }
+
+  // Just under a half is added, or a whole half if that makes a tie go to even.
+  (magnitude + (i128(1) << (dropped - 1)) - 1 + ((magnitude >> dropped) & 1)) >> dropped
 }
 
 fn rounded_bits(digits: Row) -> u64 {

@@ -1,8 +1,8 @@
 // An exact sum in limbs, and each way of adding values to it on one thread.
 
 import ./bins { Bins }
-import ./doubles
-import ./kind { Kind, kind_of, kind_of_negation, kind_of_sum }
+import ./doubles { units_in_all, units_in_finite }
+import ./kind { Kind, kind_of, kind_of_all, kind_of_negation, kind_of_sum }
 import ./limbs { Limbs }
 import ./rounding
 import ./window { Base, max_block }
@@ -42,9 +42,9 @@ pub inline fn Tally.new() -> Tally {
 }
 
 pub fn Tally.add(edit self, value: F64) {
-  claim @units.value()
-    == (old @units).value() + if value.is_finite() { doubles.units_in(value.bits()) } else { 0 }
+  claim @units.value() == (old @units).value() + units_in_finite(value)
   claim @kind == kind_of_sum(old @kind, kind_of(value))
+  claim @is_used
   claim never allocates
   claim never panics except [limbs.out_of_range]
 
@@ -126,14 +126,15 @@ inline fn Tally.add_strips(
   value_at: pure fn(Size) -> F64,
   add_step: fn(edit Tally, Size) -> Bool,
 ) {
-  var done = 0, last_fitted = true
-  while done + piece <= length {
-    fitted = add_step(edit self, done)
-    done += piece
-    if not fitted and not last_fitted and (length - done) * strips >= min_long_run {
-      count = min(length - done, max_binned_run / strips)
-      @add_binned(strips, count, (strip, at) => value_at(strip * length + done + at))
-      done += count
+  steps = length / piece
+  var step = 0, last_fitted = true
+  while step < steps {
+    fitted = add_step(edit self, step * piece)
+    step += 1
+    if not fitted and not last_fitted and (steps - step) * piece * strips >= min_long_run {
+      end = min(step + max_binned_run / (piece * strips), steps)
+      @add_binned(strips, length, step * piece, end * piece, value_at)
+      step = end
     }
 
     last_fitted = fitted
@@ -143,6 +144,8 @@ inline fn Tally.add_strips(
 // Returns whether the values fitted a window. They're added either way.
 pub fn Tally.add_block(edit self, block: [F64], reads_ahead: Bool) -> Bool {
   require block.size <= max_block
+  claim @units.value() == (old @units).value() + units_in_all(block, block.size)
+  claim @kind == kind_of_sum(old @kind, kind_of_all(block, block.size))
 
   subtotal = window.subtotal(block, @last_base, reads_ahead) else {
     @last_base = none
@@ -152,34 +155,56 @@ pub fn Tally.add_block(edit self, block: [F64], reads_ahead: Bool) -> Bool {
 
   @is_used = true
   @last_base = subtotal.base
-  @units.add(Int(subtotal.scaled & 0xffff_ffff), subtotal.base)
-  @units.add(Int((subtotal.scaled >> 32) & 0xffff_ffff), subtotal.base + 32)
-  @units.add(Int(subtotal.scaled >> 64), subtotal.base + 64)
+  @units.add_wide(subtotal.scaled, subtotal.base)
   true
 }
 
 fn Tally.add_each(edit self, values: [F64]) {
-  for value in values { @add(value) }
+  claim @units.value() == (old @units).value() + units_in_all(values, values.size)
+  claim @kind == kind_of_sum(old @kind, kind_of_all(values, values.size))
+
+  for at, value in values {
+    invariant @units.value() == (old @units).value() + units_in_all(values, at)
+    invariant @kind == kind_of_sum(old @kind, kind_of_all(values, at))
+
+    @add(value)
+  }
 }
 
-fn Tally.add_binned(edit self, strips: Size, count: Size, value_at: pure fn(Size, Size) -> F64) {
-  require count % 2 == 0
+// Adds the values from `start` to `end` of each strip.
+fn Tally.add_binned(
+  edit self,
+  strips: Size,
+  length: Size,
+  start: Size,
+  end: Size,
+  value_at: pure fn(Size) -> F64,
+) {
+  require start <= end <= length, (end - start) % 2 == 0, strips * length <= 1 << 56
+
+  @is_used = true
 
   // Neighbors often share an exponent. With a set of bins each, they needn't wait for each other.
   var even = Bins.new(), odd = Bins.new()
   for strip in 0..strips {
-    for pair in 0..count / 2 {
-      @add_through(edit even, value_at(strip, 2 * pair))
-      @add_through(edit odd, value_at(strip, 2 * pair + 1))
+    invariant @is_used
+
+    for pair in 0..(end - start) / 2 {
+      invariant @is_used
+
+      at = strip * length + start + 2 * pair
+      @add_through(edit even, value_at(at))
+      @add_through(edit odd, value_at(at + 1))
     }
   }
 
-  @is_used = true
   even.pour_all(edit @units)
   odd.pour_all(edit @units)
 }
 
 inline fn Tally.add_through(edit self, edit bins: Bins, value: F64) {
+  require @is_used
+
   if not bins.try_add(value) {
     bins.pour(doubles.head_of(value), edit @units)
     @add(value)
@@ -203,18 +228,13 @@ pub fn Tally.subtract(edit self, other: Tally) {
   claim never allocates
   claim never panics except [limbs.out_of_range]
 
-  var negated = Tally { units: other.units, kind: kind_of_negation(other.kind) }
+  var negated = Tally { units: other.units, kind: kind_of_negation(other.kind), is_used: true }
   negated.units.negate()
   @merge(negated)
 }
 
 pub fn Tally.total(self) -> F64 {
-  claim if @kind == :finite {
-    rounding.rounds_to(@units.value(), result.bits())
-  } else {
-    kind_of(result) == @kind
-  }
-
+  claim is_total_of(result, @units.value(), @kind)
   claim never allocates
   claim never panics except [limbs.out_of_range]
 
@@ -229,9 +249,14 @@ pub fn Tally.total(self) -> F64 {
 // Returns the total of just this block. If it fits a window, that needs no row of limbs.
 pub fn total_of_block(block: [F64], reads_ahead: Bool) -> F64 {
   require block.size <= max_block
+  claim is_total_of(result, units_in_all(block, block.size), kind_of_all(block, block.size))
 
   // A column of land needs no window. Counting is faster than searching, in so few values.
-  if block.first() == 0.0 and block.count(value => value != 0.0) == 0 { return 0.0 }
+  if block.first() == 0.0 and block.count(value => value != 0.0) == 0 {
+    proof doubles.zeros_add_no_units(block, 0, block.size)
+    proof kind.zeros_keep_the_kind(block, 0, block.size)
+    return 0.0
+  }
 
   if window.subtotal(block, none, reads_ahead) is some(subtotal) {
     return rounding.nearest_to_subtotal(subtotal)
@@ -240,4 +265,13 @@ pub fn total_of_block(block: [F64], reads_ahead: Bool) -> F64 {
   var tally = Tally.new()
   tally.add_each(block)
   tally.total()
+}
+
+// Whether this is the right total for values of this kind, whose finite ones have so many units.
+pub spec fn is_total_of(total: F64, units: Int, sum_kind: Kind) -> Bool {
+  if sum_kind == :finite {
+    rounding.rounds_to(units, total.bits())
+  } else {
+    kind_of(total) == sum_kind
+  }
 }

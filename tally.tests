@@ -4,7 +4,7 @@ const infinity = F64.infinity()
 
 fn through_bins(values: [F64]) -> Tally {
   var tally = Tally.new()
-  tally.add_binned(1, values.size, (_, at) => values[at])
+  tally.add_binned(1, values.size, 0, values.size, at => values[at])
   tally
 }
 

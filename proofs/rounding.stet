@@ -180,3 +180,60 @@ proof fn rounds_well(number: Int, position: Int, significand: Int, rounds_up: Bo
 
   magnitude_at(position, significand)
 }
+
+proof fn sign_stays(scaled: Int, base: Int) {
+  require base >= 0
+  claim (scaled * (1 << base) < 0) == (scaled < 0)
+}
+
+proof fn width_after_shift(magnitude: Int, width: Int, base: Int) {
+  require width >= 1, base >= 0, has_width(magnitude, width)
+  claim has_width(magnitude * (1 << base), base + width)
+
+  shift_of_sum(width, base)
+  shift_of_sum(width - 1, base)
+}
+
+spec fn divided_to_nearest(number: Int, step: Int) -> Int {
+  if step <= 0 { return 0 }
+  number / step + Int(2 * (number % step) + (number / step) % 2 > step)
+}
+
+proof fn rounds_at(number: Int, position: Int) {
+  require starts_at(number, position), position <= max_position
+
+  spec significand = divided_to_nearest(number, 1 << position)
+  claim 0 <= significand <= 1 << 53
+  claim is_nearest(number, position * (1 << 52) + significand)
+
+  step = 1 << position
+  prove number / step < 1 << 53
+  prove number == number / step * step + number % step
+  magnitude_at(position, number / step)
+}
+
+proof fn nothing_is_dropped(magnitude: Int, base: Int, position: Int) {
+  require starts_at(magnitude * (1 << base), position), position <= min(base, max_position)
+
+  spec significand = magnitude * (1 << (base - position))
+  claim 0 <= significand <= 1 << 53
+  claim is_nearest(magnitude * (1 << base), position * (1 << 52) + significand)
+
+  shift_of_sum(base - position, position)
+  divides_in_two_steps(magnitude * (1 << base), 0, 1 << position, significand, 1)
+  rounds_at(magnitude * (1 << base), position)
+}
+
+proof fn rounds_by_adding(magnitude: Int, base: Int, dropped: Int) {
+  require base >= 0, dropped >= 1, magnitude >= 0
+  require starts_at(magnitude * (1 << base), base + dropped), base + dropped <= max_position
+
+  spec significand = divided_to_nearest(magnitude, 1 << dropped)
+  claim 0 <= significand <= 1 << 53
+  claim is_nearest(magnitude * (1 << base), (base + dropped) * (1 << 52) + significand)
+
+  shift_of_sum(base, dropped)
+  divides_in_two_steps(magnitude * (1 << base), 0, 1 << base, magnitude, 1 << dropped)
+  prove divided_to_nearest(magnitude * (1 << base), 1 << (base + dropped)) == significand
+  rounds_at(magnitude * (1 << base), base + dropped)
+}
