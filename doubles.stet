@@ -61,13 +61,6 @@ pub spec fn units_in_all(values: [F64], count: Int) -> Int {
   }
 }
 
-pub proof fn same_units(a: [F64], b: [F64], count: Int) {
-  require 0 <= count <= min(a.size, b.size), every at in 0..count { identical(a[at], b[at]) }
-  claim units_in_all(a, count) == units_in_all(b, count)
-
-  if count > 0 { same_units(a, b, count - 1) }
-}
-
 pub proof fn zeros_add_no_units(values: [F64], start: Int, end: Int) {
   require 0 <= start <= end <= values.size, every at in start..end { values[at] == 0.0 }
   claim units_in_all(values, end) == units_in_all(values, start)

@@ -110,8 +110,6 @@ pub inline fn Accumulator.add(edit self, value: F64) {
   claim never panics except [limbs.out_of_range]
 
   @batch[@waiting] = value
-  proof doubles.same_units(@batch, old @batch, @waiting)
-  proof kind.same_kind(@batch, old @batch, @waiting)
   prove doubles.units_in_all(@batch, @waiting + 1)
     == doubles.units_in_all(old @batch, @waiting) + units_in_finite(value)
   prove kind.kind_of_all(@batch, @waiting + 1)
@@ -173,8 +171,6 @@ pub fn Accumulator.total(self) -> F64 {
   claim never allocates
   claim never panics except [limbs.out_of_range]
 
-  proof doubles.same_units(@batch, @batch[..@waiting], @waiting)
-  proof kind.same_kind(@batch, @batch[..@waiting], @waiting)
   if not @tally.is_used { return tally.total_of_block(@batch[..@waiting], false) }
   @whole().total()
 }
@@ -183,8 +179,6 @@ pub fn Accumulator.total(self) -> F64 {
 fn Accumulator.whole(self) -> Tally {
   claim result.units.value() == @units() and result.kind == @kind()
 
-  proof doubles.same_units(@batch, @batch[..@waiting], @waiting)
-  proof kind.same_kind(@batch, @batch[..@waiting], @waiting)
   var whole = @tally
   if @waiting > 0 { _ = whole.add_block(@batch[..@waiting], false) }
   whole

@@ -48,13 +48,6 @@ claim every a: Kind, b: Kind {
   (kind_of_sum(a, b) == :finite) == (a == :finite and b == :finite)
 }
 
-pub proof fn same_kind(a: [F64], b: [F64], count: Int) {
-  require 0 <= count <= min(a.size, b.size), every at in 0..count { identical(a[at], b[at]) }
-  claim kind_of_all(a, count) == kind_of_all(b, count)
-
-  if count > 0 { same_kind(a, b, count - 1) }
-}
-
 pub proof fn zeros_keep_the_kind(values: [F64], start: Int, end: Int) {
   require 0 <= start <= end <= values.size, every at in start..end { values[at] == 0.0 }
   claim kind_of_all(values, end) == kind_of_all(values, start)

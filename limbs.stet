@@ -68,7 +68,6 @@ pub inline fn Limbs.add_wide(edit self, wide: i128, shift: Shift) {
   @add(low, shift)
   @add(middle, shift + limb_bits)
   @add(high, shift + 2 * limb_bits)
-  proof three_pieces_add_up(wide, shift, low, middle, high)
 }
 
 // Cuts addend * 2^offset into its lowest digit and the rest.

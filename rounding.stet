@@ -68,13 +68,12 @@ inline fn width_of(magnitude: i128) -> Int {
 
   high = u64(magnitude >> 64)
   proof if high != 0 { shift_of_sum(64, high.bit_width()) }
-  proof if high != 0 { shift_of_sum(64, high.bit_width() - 1) }
   if high != 0 { 64 + high.bit_width() } else { u64(magnitude).bit_width() }
 }
 
 inline fn shifted_to_nearest(magnitude: i128, dropped: Int) -> i128 {
   require 0 < magnitude < 1 << 117, 1 <= dropped <= 64
-  claim result == divided_to_nearest(magnitude, 1 << dropped) by { cases dropped }
+  claim result == divided_to_nearest(magnitude, 1 << dropped)
 
   // Just under a half is added, or a whole half if that makes a tie go to even.
   (magnitude + (i128(1) << (dropped - 1)) - 1 + ((magnitude >> dropped) & 1)) >> dropped

@@ -163,12 +163,7 @@ fn Tally.add_each(edit self, values: [F64]) {
   claim @units.value() == (old @units).value() + units_in_all(values, values.size)
   claim @kind == kind_of_sum(old @kind, kind_of_all(values, values.size))
 
-  for at, value in values {
-    invariant @units.value() == (old @units).value() + units_in_all(values, at)
-    invariant @kind == kind_of_sum(old @kind, kind_of_all(values, at))
-
-    @add(value)
-  }
+  for value in values { @add(value) }
 }
 
 // Adds the values from `start` to `end` of each strip.
@@ -187,11 +182,7 @@ fn Tally.add_binned(
   // Neighbors often share an exponent. With a set of bins each, they needn't wait for each other.
   var even = Bins.new(), odd = Bins.new()
   for strip in 0..strips {
-    invariant @is_used
-
     for pair in 0..(end - start) / 2 {
-      invariant @is_used
-
       at = strip * length + start + 2 * pair
       @add_through(edit even, value_at(at))
       @add_through(edit odd, value_at(at + 1))
@@ -253,7 +244,6 @@ pub fn total_of_block(block: [F64], reads_ahead: Bool) -> F64 {
 
   // A column of land needs no window. Counting is faster than searching, in so few values.
   if block.first() == 0.0 and block.count(value => value != 0.0) == 0 {
-    proof doubles.zeros_add_no_units(block, 0, block.size)
     proof kind.zeros_keep_the_kind(block, 0, block.size)
     return 0.0
   }

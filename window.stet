@@ -43,10 +43,7 @@ pub inline fn subtotal(block: [F64], guess: Base?, reads_ahead: Bool) -> Subtota
 
   var padded = [0.0; lanes]
   padded[..block.size].copy_from(block)
-  proof doubles.same_units(padded, block, block.size)
-  proof kind.same_kind(padded, block, block.size)
   proof doubles.zeros_add_no_units(padded, block.size, lanes)
-  proof kind.zeros_keep_the_kind(padded, block.size, lanes)
   subtotal_of_rows(padded, guess, false)
 }
 
@@ -130,7 +127,6 @@ inline fn shifted(value: F64, base: Base) -> (u64, Int, Int) {
   down = reach - up
   significand = if magnitude != 0 { Int((bits & (implicit_bit - 1)) | implicit_bit) } else { 0 }
   signed = if Int.wrap(bits) < 0 { -significand } else { significand }
-  prove up == shift_of(value, base) and signed == signed_of(value)
   proof if 0 <= up <= reach { shifts_agree(signed, up) }
 
   // The masks change nothing for a value that fits.

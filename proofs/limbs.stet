@@ -52,12 +52,3 @@ proof fn carry_keeps_value(limb: Int, carry: Int, at: Int) {
 
   next_weight(at)
 }
-
-proof fn three_pieces_add_up(wide: Int, shift: Int, low: Int, middle: Int, high: Int) {
-  require shift >= 0, wide == low + middle * (1 << 32) + high * (1 << 64)
-  claim low * (1 << shift) + middle * (1 << (shift + 32)) + high * (1 << (shift + 64))
-    == wide * (1 << shift)
-
-  shift_of_sum(shift, 32)
-  shift_of_sum(shift, 64)
-}

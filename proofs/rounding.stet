@@ -191,7 +191,6 @@ proof fn width_after_shift(magnitude: Int, width: Int, base: Int) {
   claim has_width(magnitude * (1 << base), base + width)
 
   shift_of_sum(width, base)
-  shift_of_sum(width - 1, base)
 }
 
 spec fn divided_to_nearest(number: Int, step: Int) -> Int {
@@ -219,8 +218,6 @@ proof fn nothing_is_dropped(magnitude: Int, base: Int, position: Int) {
   claim 0 <= significand <= 1 << 53
   claim is_nearest(magnitude * (1 << base), position * (1 << 52) + significand)
 
-  shift_of_sum(base - position, position)
-  divides_in_two_steps(magnitude * (1 << base), 0, 1 << position, significand, 1)
   rounds_at(magnitude * (1 << base), position)
 }
 

@@ -72,8 +72,8 @@ spec fn Window.has_first(self, block: [F64], base: Int, count: Int) -> Bool {
 
 proof fn shifts_agree(signed: Int, up: Int) {
   require -(1 << 53) < signed < 1 << 53, 0 <= up <= reach
-  claim is_same_word(u64.wrap(signed) <<% up, signed * (1 << up)) by { cases up }
-  claim signed >> (reach - up) == (signed * (1 << up)) >> reach by { cases up }
+  claim is_same_word(u64.wrap(signed) <<% up, signed * (1 << up))
+  claim signed >> (reach - up) == (signed * (1 << up)) >> reach
 }
 
 const max_significand = (1 << 53) - 1
