@@ -30,8 +30,8 @@ fn main() {
 | `sum(values)` | Returns the rounded total of a list, using all cores. |
 | `accumulate(values)` | Does the same, but returns an `Accumulator`, which isn't rounded yet. |
 | `accumulate_by(count, i => …)` | Does that for values that you compute, with no list. |
-| `Accumulator.new()` | Returns an empty accumulator: a plain value of about 550 bytes. |
-| `.add(value)`, `.add_all(values)` | Adds on this thread. `add_all` is faster on a long list. |
+| `Accumulator.new()` | Returns an empty accumulator: a plain value of about 1.2 KB. |
+| `.add(value)`, `.add_all(values)` | Adds on this thread. `add_all` is faster, if you have a list. |
 | `.merge(other)`, `.subtract(other)` | Adds or takes away another accumulator, exactly. |
 | `.total()` | Rounds the sum so far. You can go on adding afterward. |
 
@@ -51,33 +51,65 @@ thread count, and finds a leak of a quarter of a joule. Pass a number for fewer 
 
     stet build demo/main.stet -o tmp/demo && tmp/demo
 
-On a 2.1 GHz Xeon, a hundred million values take:
+## Speed
+bench/main.stet totals the heat and the fluxes of a quarter-degree ocean model, which has 1,440 by
+1,080 by 75 cells. It needs 2.8 GB, all of it for the model's fields.
 
-| `sum`, four cores | `add_all`, one core | `add`, one at a time | A plain, inexact loop |
-|-|-|-|-|
-| 0.04 s | 0.15 s | 0.4 s | 0.11 s |
+    stet build bench/main.stet -o tmp/bench && tmp/bench
+
+On four cores of a Xeon with AVX-512, a pass over those 117 million cells takes about:
+
+| How they're added | Time |
+|-|-|
+| `sum` of the whole list | 24 ms |
+| `accumulate_by` of a volume times a temperature | 50 ms |
+| Your own threads, with `add_all` for each row | 25 ms |
+| Your own threads, with `add` for each cell | 70 ms |
+| A total for each column, by `sum`, if its cells are together | 35 ms |
+| The same by `accumulate_by` or `add`, if its cells are a level apart | 75 ms |
+| The same with an accumulator for each column of a row, a level at a time | 170 ms |
+
+The first three are about as fast as that machine can read memory. With only AVX2, each takes 20 to
+35 ms longer.
+
+Those times are for values that are zero or within 16 powers of ten of the largest one near them. On
+one core, any others take about 1.5 ns each in a long run, and up to 4 ns otherwise. That's only
+slower, and never less exact. bench/unusual.stet times those, and tiny sums.
 
 ## How it works
 Every finite double is a whole multiple of 2^-1074. An accumulator holds that whole number in 67
-limbs, which are 32 bits apart but 64 bits wide. A value's significand is shifted and added to two
-of them, and the carries are settled after 2,047 additions (limbs.stet). In a long list, significands
-that would get the same shift are first added together, in bins that take 64 KB of stack (bins.stet).
+limbs, which are 32 bits apart but 64 bits wide. Carries are settled after 2,047 additions
+(limbs.stet). Values reach the limbs in one of three ways (tally.stet):
+- **Through a window,** usually. It's a pair of limbs in vector registers, placed just under a block's
+  largest value. Eight significands at a time are shifted and added to it, and the block's sum then
+  goes into the row (window.stet). A short sum is rounded straight from its window.
+- **One at a time,** if a block doesn't fit a window. Each is shifted and added to two limbs.
+- **Through bins,** if a long run keeps missing. Significands that would get the same shift are first
+  added together, in 64 KB of stack (bins.stet).
+
+The values that you give to `add` wait in the accumulator until there's a block of 80.
 
 The limbs have room for 2^75 times the largest double. Only merging a sum with its own copy over and
 over can pass that. It's checked whenever carries are settled, and a sum that's too large panics.
 
 ## What's proved
 - `add`, `merge` and `subtract` change what an accumulator holds by exactly the right amount, for
-  every finite double, subnormals included.
+  every finite double, subnormals included. That covers the waiting values, and the windows that
+  they go through.
 - If all values were finite, `total` is the nearest double to what it holds, with ties to even. Only
   one bit pattern fits that rule, so the order of those calls can't change it.
 - Infinities and NaN combine the same way in any order or grouping, and finite values never hide one.
-- No limb or bin overflows. `add`, `add_all`, `merge`, `subtract` and `total` can only panic at the
-  check above, and the compiler checks that they never allocate.
+- No bin, and no limb of the row, overflows. A window's lower limb wraps by design, and the block's
+  sum is still exact.
+- `add`, `add_all`, `merge`, `subtract` and `total` can only panic at the check above, and the
+  compiler checks that they never allocate.
 
 ## What's only tested
-- That `add_all`, `sum`, `accumulate` and `accumulate_by` hold the same as `add` would. They're
-  compared with it bit for bit, and with a model that uses big integers.
+- That `add_all`, `sum`, `accumulate` and `accumulate_by` add each value once, and that bins lose
+  nothing. They're compared bit for bit with adding one value at a time to the limbs, and with a
+  model that uses big integers.
 - That infinities and NaN combine as the three rules say, and where the size check starts to panic.
-- Real threads, and speed: a script runs the demo at full size on 1, 2, 3, 4 and 7 threads, and
-  expects the total that Python's `math.fsum` gives, within two seconds.
+- That ordinary values fit a window, and so take the fast way.
+- Real threads and vectors, and speed: a script runs the demo at full size on 1, 2, 3, 4 and 7
+  threads, and without AVX-512. It expects the total that Python's `math.fsum` gives, within two
+  seconds.

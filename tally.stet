@@ -7,7 +7,7 @@ import ./limbs { Limbs }
 import ./rounding
 import ./window { Base, max_block }
 
-// For fewer values than this, clearing and reading the bins takes more time than they save.
+// A shorter run uses neither strips nor bins, which take longer to clear and read than they'd save.
 pub const min_long_run = 4096
 
 // After this many values have gone through bins, a window gets another try.

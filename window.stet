@@ -147,6 +147,7 @@ inline fn Window.across_lanes(self) -> (u64, Int, Int) {
   (low, high, shifts)
 }
 
+// Places a window so that the largest value is shifted furthest, as near as the range allows.
 inline fn base_for(block: [F64]) -> Base {
   require block.size >= lanes
 
