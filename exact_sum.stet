@@ -18,6 +18,8 @@ const min_share = 1 << 17
 // This keeps a large machine busy, and bounds the memory for accumulators that wait to be merged.
 const max_shares = 512
 
+type Shares = Int where 1 <= it <= max_shares
+
 // Values that come one at a time wait until there are this many, and then go in as a block.
 const batch_size = 80
 
@@ -42,7 +44,7 @@ pub fn accumulate(values: [F64]) -> Accumulator {
 
 // Adds `value_at(i)` for each i in `0..count`, on all cores, without making a list of them.
 pub inline fn accumulate_by(count: Size, value_at: pure fn(Size) -> F64) -> Accumulator {
-  if count >= batch_size { return accumulate_many(count, value_at) }
+  if count >= batch_size { return accumulate_many(count, shares_for(count), value_at) }
 
   var few = Accumulator.new()
   for at in 0..count { few.batch[at] = value_at(at) }
@@ -50,17 +52,19 @@ pub inline fn accumulate_by(count: Size, value_at: pure fn(Size) -> F64) -> Accu
   few
 }
 
-fn accumulate_many(count: Size, value_at: pure fn(Size) -> F64) -> Accumulator {
-  in_shares(count, shares_for(count), (edit own, start, end) => {
+fn accumulate_many(count: Size, shares: Shares, value_at: pure fn(Size) -> F64) -> Accumulator {
+  in_shares(count, shares, (edit own, start, end) => {
     own.add_computed(end - start, at => value_at(start + at))
   })
 }
 
-fn shares_for(count: Size) -> Int { (count / min_share).clamp(1, max_shares) }
+fn shares_for(count: Size) -> Shares { (count / min_share).clamp(1, max_shares) }
 
-inline fn in_shares(count: Size, shares: Int, add: pure fn(edit Tally, Size, Size)) -> Accumulator {
-  require 1 <= shares <= max_shares
-
+inline fn in_shares(
+  count: Size,
+  shares: Shares,
+  add: pure fn(edit Tally, Size, Size),
+) -> Accumulator {
   if shares == 1 {
     var own = Tally.new()
     add(edit own, 0, count)

@@ -218,10 +218,8 @@ test "sums on either side of each limit agree with the model" {
   expect accumulate_by(count, at => values[at]).total().bits() == expected
 }
 
-fn computed_in_shares(values: [F64], shares: Int) -> Accumulator {
-  in_shares(values.size, shares, (edit own, start, end) => {
-    own.add_computed(end - start, at => values[start + at])
-  })
+fn computed_in_shares(values: [F64], shares: Shares) -> Accumulator {
+  accumulate_many(values.size, shares, at => values[at])
 }
 
 test "any number of shares holds the same" (mix: Mix, count: u8, shares: u8, seed: Int) {
@@ -236,6 +234,19 @@ test "shares that are long enough for bins hold the same" {
   expect holds_all_of(shared, values)
 }
 
+test "a count that's shared among threads has each of its values added once" {
+  count = each(2 * min_share - 1, 2 * min_share, 300_000, 3 * min_share + 2)
+  expected = F64(count * (count - 1) / 2)
+  expect accumulate_by(count, at => F64(at)).total() == expected
+  expect sum(List.filled_by(count, at => F64(at))) == expected
+}
+
+test "values that are shared among threads lose no bit, through windows or bins" {
+  values = samples.values(each(Mix.ocean, Mix.any_finite), 2 * min_share + 1, 8)
+  expect holds_all_of(accumulate(values), values)
+  expect holds_all_of(accumulate_by(values.size, at => values[at]), values)
+}
+
 test "infinities in different shares meet" {
   var values = List.filled(2 * min_share + 1, 0.5)
   expect sum(values) == F64(min_share) + 0.5
@@ -243,4 +254,5 @@ test "infinities in different shares meet" {
   expect sum(values) == infinity
   values[2 * min_share] = -infinity
   expect sum(values).is_nan()
+  expect accumulate_by(values.size, at => values[at]).total().is_nan()
 }
