@@ -73,8 +73,9 @@ The first three are about as fast as that machine can read memory. With only AVX
 35 ms longer.
 
 Those times are for values that are zero or within 16 powers of ten of the largest one near them. On
-one core, any others take about 1.5 ns each in a long run, and up to 4 ns otherwise. That's only
-slower, and never less exact. bench/unusual.stet times those, and tiny sums.
+one core, any others take about 2 ns each in a long run. In rows of 80 or more they take 3 to 5 ns
+by `add_all` or `add`, and up to 7 ns by `accumulate_by`. That's only slower, and never less exact.
+bench/unusual.stet times those, and tiny sums.
 
 ## How it works
 Every finite double is a whole multiple of 2^-1074. An accumulator holds that whole number in 67

@@ -11,7 +11,8 @@ pub const sign_bit: u64 = 1 << 63
 pub const max_position = 2045
 
 pub const implicit_bit: u64 = 1 << fraction_bits
-const non_finite_exponent = 0x7ff
+pub const non_finite_exponent = 0x7ff
+pub const first_negative_head = 0x800
 
 pub type Significand = u64 where it < 1 << significand_bits
 

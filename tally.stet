@@ -189,15 +189,14 @@ fn Tally.add_binned(
     }
   }
 
-  even.pour_all(edit @units)
-  odd.pour_all(edit @units)
+  bins.add_both(even, odd, edit @units)
 }
 
-inline fn Tally.add_through(edit self, edit bins: Bins, value: F64) {
+inline fn Tally.add_through(edit self, edit through: Bins, value: F64) {
   require @is_used
 
-  if not bins.try_add(value) {
-    bins.pour(doubles.head_of(value), edit @units)
+  if not through.try_add(value) {
+    through.pour(doubles.head_of(value), edit @units)
     @add(value)
   }
 }

@@ -14,6 +14,14 @@ test "bins that fill up lose nothing" {
   expect holds_all_of(through_bins(values), values)
 }
 
+test "an exponent's four bins go in together, however full each one is" {
+  magnitude = each(F64.max_value(), 2.0.nextafter(0.0), F64.smallest_normal().nextafter(0.0))
+  pair = [magnitude * each(1.0, -1.0), magnitude * each(1.0, -1.0)]
+  var values = List.filled_by(2 * 1024, at => pair[at % 2])
+  for _ in 0..each(0, 1, 1024) { values.extend([-pair[0], -pair[1]]) }
+  expect holds_all_of(through_bins(values), values)
+}
+
 test "every bin is poured into the right place" {
   sign = each(1.0, -1.0)
   values = List.filled_by(3 * 2098, i => (sign * 1.7).ldexp(i / 3 - 1074))

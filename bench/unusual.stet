@@ -33,9 +33,9 @@ fn running_totals(values: [F64]) -> List<F64> {
   })
 }
 
-fn in_pairs(values: [F64]) -> F64 {
+fn in_rows(values: [F64], width: Size) -> F64 {
   var all = Accumulator.new()
-  for pair in values.chunks(2) { all.add_all(pair) }
+  for row in values.chunks(width) { all.add_all(row) }
   all.total()
 }
 
@@ -53,6 +53,7 @@ fn main() {
     ("1,000 of any size", spread(1000, 0, 2046)),
     ("1,000 with strays", with_strays(1000)),
     ("100,000 of any size", spread(100_000, 0, 2046)),
+    ("100,000 of half the range", spread(100_000, 512, 1535)),
     ("100,000 with strays", with_strays(100_000)),
     ("100,000 subnormal", spread(100_000, 0, 0)),
   ].map(((name, values)) => (name, values.size, timing.inputs([values])))
@@ -67,8 +68,12 @@ fn main() {
       bench.time("add, {name}", input, values => one_by_one(values))
       if size == 1000 {
         bench.time("running totals, {name}", input, values => running_totals(values))
-        bench.time("add_all of pairs, {name}", input, values => in_pairs(values))
+        bench.time("add_all of pairs, {name}", input, values => in_rows(values, 2))
         bench.time("merged pairs, {name}", input, values => merged_pairs(values))
+      } else if size == 100_000 {
+        // The longer rows are just long enough for bins, so emptying those costs them the most.
+        bench.time("rows of 1,440, {name}", input, values => in_rows(values, 1440))
+        bench.time("rows of 5,000, {name}", input, values => in_rows(values, 5000))
       }
     }
   })
