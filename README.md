@@ -113,4 +113,5 @@ over can pass that. It's checked whenever carries are settled, and a sum that's 
 - That ordinary values fit a window, and so take the fast way.
 - Real threads and vectors, and speed: a script runs the demo at full size on 1, 2, 3, 4 and 7
   threads, and without AVX-512. It expects the total that Python's `math.fsum` gives, within two
-  seconds.
+  seconds. Another runs every call in those two builds, on values that go through windows, through
+  bins and one at a time. It compares every bit that's held with Python's integers.

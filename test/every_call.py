@@ -1,0 +1,104 @@
+#!/usr/bin/env python3
+# Runs every call on real threads and vectors, on values that take each way into the limbs. Every
+# bit of each answer is compared with Python's integers, which share no code with the package.
+import math
+import os
+import random
+import struct
+import subprocess
+import sys
+import tempfile
+
+COUNT = 3 * 2**17 + 1237  # Three shares, which strips and blocks don't divide evenly.
+WIDTHS = [1, 3, 7, 8, 9, 17, 75, 79, 80, 81, 129, 1023, 1024, 1025, 4095, 4096, 5000]
+UNITS_IN_ONE = 2**1074
+rng = random.Random(1)
+
+
+def drawn(low, high):
+    """Returns a double of either sign, whose biased exponent is from low to high."""
+    bits = rng.getrandbits(64) & 0x800F_FFFF_FFFF_FFFF | rng.randint(low, high) << 52
+    return struct.unpack("<d", struct.pack("<Q", bits))[0]
+
+
+def inputs():
+    cells = range(COUNT)
+    ocean = [drawn(1000, 1040) if at // 30 % 3 else 0.0 for at in cells]
+    scattered = [drawn(0, 2020) for _ in cells]
+    halves = [drawn(0, 2046) for _ in range(COUNT // 2)]
+    cancelling = halves + [-value for value in halves] + [5e-324]
+    rng.shuffle(cancelling)
+
+    yield "ocean", ocean
+    yield "scattered", scattered
+    yield "cancelling", cancelling
+    yield "tiny", [drawn(0, 2) for _ in cells]
+    yield "drifting", [drawn(500 + at // 300, 506 + at // 300) for at in cells]
+    yield "windows and bins", [(ocean if at // 50_000 % 2 else scattered)[at] for at in cells]
+    yield "full windows", [-math.nextafter(2, 0)] * COUNT
+    yield "full bins", [1e-300 if at % 15 == 0 else math.nextafter(2, 0) for at in cells]
+    yield "too large", [abs(drawn(2040, 2046)) for _ in cells]
+    for name, values in [("ocean", ocean), ("scattered", scattered)]:
+        yield f"{name} with an infinity", values[:50_001] + [-math.inf] + values[50_001:]
+        yield f"{name} with both infinities", [math.inf] + values + [-math.inf]
+        yield f"{name} with a NaN", [math.inf] + values[:200_000] + [math.nan] + values[200_000:]
+
+
+def units_in(value):
+    numerator, denominator = value.as_integer_ratio()
+    return numerator << (1075 - denominator.bit_length())
+
+
+def rounded(units):
+    try:
+        return units / UNITS_IN_ONE  # Python rounds this once, with ties to even.
+    except OverflowError:
+        return math.inf if units > 0 else -math.inf
+
+
+def totals_of(values):
+    """Yields the total, then the total of what that rounded off, and so on."""
+    odd = [value for value in values if not math.isfinite(value)]
+    if odd:
+        yield sum(odd)
+        return
+
+    units = sum(map(units_in, values))
+    while True:
+        total = rounded(units)
+        yield total
+        if total == 0 or math.isinf(total):
+            return
+        units -= units_in(total)
+
+
+def text_of(totals):
+    numbers = [math.nan if math.isnan(total) else total for total in totals]
+    return " ".join(str(struct.unpack("<Q", struct.pack("<d", number))[0]) for number in numbers)
+
+
+def expected_lines(values):
+    held = list(totals_of(values))
+    calls = ["accumulate", "accumulate_by", "add", *(f"add_all {n}" for n in WIDTHS), "subtract"]
+    lines = [f"sum: {text_of(held[:1])}"] + [f"{call}: {text_of(held)}" for call in calls]
+    for width in WIDTHS:
+        totals = text_of(next(totals_of(values[at * width:(at + 1) * width])) for at in range(20))
+        lines += [f"columns by {call} {width}: {totals}" for call in ["sum", "accumulate_by"]]
+    return lines
+
+
+with tempfile.TemporaryDirectory() as folder:
+    for build, flags in [("wide", []), ("narrow", ["--no-avx512"])]:
+        command = ["stet", "build", "check/every_call.stet", *flags, "-o", f"{folder}/{build}"]
+        subprocess.run(command, check=True)
+
+    for name, values in inputs():
+        expected = expected_lines(values)
+        packed = struct.pack(f"<{len(values)}d", *values)
+        for build, cores in [("wide", 1), ("wide", 2), ("wide", 4), ("wide", 7), ("narrow", 3)]:
+            env = {**os.environ, "STET_CORES": str(cores)}
+            printed = subprocess.check_output(f"{folder}/{build}", input=packed, env=env)
+            for line, right in zip(printed.decode().splitlines(), expected, strict=True):
+                if line != right:
+                    sys.exit(f"{name}, {build}, {cores} cores:\n     got {line}\nexpected {right}")
+        print(f"{name}: agrees")
