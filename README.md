@@ -115,3 +115,5 @@ over can pass that. It's checked whenever carries are settled, and a sum that's 
   threads, and without AVX-512. It expects the total that Python's `math.fsum` gives, within two
   seconds. Another runs every call in those two builds, on values that go through windows, through
   bins and one at a time. It compares every bit that's held with Python's integers.
+- The speed of values that fit no window: a script expects two seconds at most for a hundred million
+  on one core, and that rows which are just long enough for bins don't take much longer than others.
