@@ -36,6 +36,36 @@ pub spec fn kind_of_all(values: [F64], count: Int) -> Kind {
   }
 }
 
+// The rule as README.md states it. This calls nothing above.
+pub spec fn kind_by_the_rule(values: [F64]) -> Kind {
+  has_plus = values.any(value => value == F64.infinity())
+  has_minus = values.any(value => value == -F64.infinity())
+  if values.any(value => value.is_nan()) or (has_plus and has_minus) { return :nan }
+  if has_plus { :plus_infinity } else if has_minus { :minus_infinity } else { :finite }
+}
+
+// Adding values one at a time follows the rule.
+pub proof fn adding_follows_the_rule(values: [F64], count: Int) {
+  require 0 <= count <= values.size
+  claim kind_of_all(values, count) == kind_by_the_rule(values[..count])
+
+  if count > 0 {
+    adding_follows_the_rule(values, count - 1)
+    merging_follows_the_rule(values[..count - 1], [values[count - 1]])
+    prove identical(values[..count], values[..count - 1] + [values[count - 1]])
+  }
+}
+
+// Merging two sums gives what the rule says of all their values.
+pub proof fn merging_follows_the_rule(a: [F64], b: [F64]) {
+  claim kind_of_sum(kind_by_the_rule(a), kind_by_the_rule(b)) == kind_by_the_rule(a + b)
+}
+
+// Subtracting a sum counts each of its infinities as the opposite one.
+pub proof fn negating_follows_the_rule(values: [F64]) {
+  claim kind_of_negation(kind_by_the_rule(values)) == kind_by_the_rule(values.map(value => -value))
+}
+
 // Neither order nor grouping matters.
 claim every a: Kind, b: Kind { kind_of_sum(a, b) == kind_of_sum(b, a) }
 
