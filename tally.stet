@@ -1,7 +1,10 @@
 // An exact sum in limbs, and each way of adding values to it on one thread.
 
+part proofs/tally
+
 import ./bins { Bins }
 import ./doubles { units_in_all, units_in_finite }
+import ./held { Held, held_between, held_in_strips, listed }
 import ./kind { Kind, kind_of, kind_of_all, kind_of_negation, kind_of_sum }
 import ./limbs { Limbs }
 import ./rounding
@@ -35,6 +38,8 @@ pub type Tally {
 }
   claim @is_used or (@units.value() == 0 and @kind == :finite)
 
+pub spec fn Tally.held(self) -> Held { Held { units: @units.value(), kind: @kind } }
+
 pub inline fn Tally.new() -> Tally {
   claim result.units.value() == 0 and result.kind == :finite
 
@@ -63,27 +68,72 @@ pub fn Tally.add(edit self, value: F64) {
 }
 
 pub fn Tally.add_all(edit self, values: [F64]) {
+  claim @held() == (old self).held().plus(held_between(values, 0, values.size))
   claim never allocates
   claim never panics except [limbs.out_of_range]
 
   length = strip_length(values.size, list_strips, list_piece)
-  @add_strips(
-    length,
-    list_strips,
-    list_piece,
-    at => read_ahead(values, at),
-    (edit own, done) => {
-      var fitted = true
-      for strip in 0..list_strips {
-        first = strip * length + done
-        if not own.add_block(values[first..first + list_piece], true) { fitted = false }
-      }
+  @add_list_strips(values, length)
+  for first in list_strips * length..values.size by max_block {
+    invariant @held() == (old self).held().plus(held_between(values, 0, first))
 
-      fitted
-    },
-  )
+    end = min(first + max_block, values.size)
+    _ = @add_run(values, first, end)
+    proof held.runs_join(values, 0, first, end)
+  }
+}
 
-  for block in values[list_strips * length..].chunks(max_block) { _ = @add_block(block, true) }
+// Adds strips that lie end to end. Where they keep missing windows, they go through bins for a
+// while.
+inline fn Tally.add_list_strips(edit self, values: [F64], length: Size) {
+  require list_strips * length <= values.size, length % list_piece == 0
+  claim @held() == (old self).held().plus(held_between(values, 0, list_strips * length))
+
+  spec cut = values[..list_strips * length]
+  proof held.strips_cover(cut, list_strips, length)
+  var done: Size = 0, last_fitted = true
+  while done < length {
+    invariant done <= length and done % list_piece == 0
+    invariant @held() == (old self).held().plus(held_in_strips(cut, list_strips, length, 0, done))
+
+    fitted = @add_list_pieces(values[..list_strips * length], length, done)
+    proof held.pieces_join(cut, list_strips, length, done, done + list_piece)
+    done += list_piece
+    if not fitted and not last_fitted and binned_end(list_strips, length, done) is some(end) {
+      @add_binned(list_strips, length, done, end, at => read_ahead(values, at))
+      proof held.pieces_join(cut, list_strips, length, done, end)
+      done = end
+    }
+
+    last_fitted = fitted
+  }
+
+  proof held.copies_agree(cut, 0, values, 0, cut.size)
+}
+
+// Adds the next piece of each strip, and returns whether they all fitted windows.
+inline fn Tally.add_list_pieces(edit self, values: [F64], length: Size, done: Size) -> Bool {
+  require list_strips * length <= values.size, done + list_piece <= length
+  spec end = done + list_piece
+  claim @held() == (old self).held().plus(held_in_strips(values, list_strips, length, done, end))
+
+  var fitted = true
+  for strip in 0..list_strips {
+    invariant @held() == (old self).held().plus(held_in_strips(values, strip, length, done, end))
+
+    first = strip * length + done
+    if not @add_run(values, first, first + list_piece) { fitted = false }
+  }
+
+  fitted
+}
+
+inline fn Tally.add_run(edit self, values: [F64], start: Size, end: Size) -> Bool {
+  require start <= end <= values.size, end - start <= max_block
+  claim @held() == (old self).held().plus(held_between(values, start, end))
+
+  proof held.block_is_a_run(values[start..end], end - start, values, start)
+  @add_block(values[start..end], true)
 }
 
 inline fn read_ahead(values: [F64], at: Size) -> F64 {
@@ -92,23 +142,90 @@ inline fn read_ahead(values: [F64], at: Size) -> F64 {
 }
 
 pub inline fn Tally.add_computed(edit self, count: Size, value_at: pure fn(Size) -> F64) {
+  spec values = listed(count, value_at)
+  claim @held() == (old self).held().plus(held_between(values, 0, count))
+
   var block = [0.0; computed_block]
   length = strip_length(count, computed_strips, computed_piece)
-  @add_strips(length, computed_strips, computed_piece, value_at, (edit own, done) => {
-    for strip in 0..computed_strips {
-      for k in 0..computed_piece {
-        block[strip * computed_piece + k] = value_at(strip * length + done + k)
-      }
+  @add_computed_strips(edit block, length, value_at)
+  proof held.copies_agree(
+    listed(computed_strips * length, value_at),
+    0,
+    values,
+    0,
+    computed_strips * length,
+  )
+  for first in computed_strips * length..count by computed_block {
+    invariant @held() == (old self).held().plus(held_between(values, 0, first))
+
+    size = min(count - first, computed_block)
+    for k in 0..size {
+      invariant every at in 0..k { identical(block[at], values[first + at]) }
+
+      block[k] = value_at(first + k)
     }
 
-    own.add_block(block, false)
-  })
-
-  for first in computed_strips * length..count by computed_block {
-    size = min(count - first, computed_block)
-    for k in 0..size { block[k] = value_at(first + k) }
     _ = @add_block(block[..size], false)
+    proof held.block_is_a_run(block[..size], size, values, first)
+    proof held.runs_join(values, 0, first, first + size)
   }
+}
+
+// Does what `add_list_strips` does, but first gathers the next piece of every strip into one block.
+inline fn Tally.add_computed_strips(
+  edit self,
+  edit block: [F64; computed_block],
+  length: Size,
+  value_at: pure fn(Size) -> F64,
+) {
+  require computed_strips * length <= 1 << 56, length % computed_piece == 0
+  spec values = listed(computed_strips * length, value_at)
+  claim @held() == (old self).held().plus(held_between(values, 0, values.size))
+
+  proof held.strips_cover(values, computed_strips, length)
+  var done: Size = 0, last_fitted = true
+  while done < length {
+    invariant done <= length and done % computed_piece == 0
+    invariant @held()
+      == (old self).held().plus(held_in_strips(values, computed_strips, length, 0, done))
+
+    gather(edit block, length, done, value_at)
+    fitted = @add_block(block, false)
+    proof held.block_is_a_run(block, computed_block, block, 0)
+    proof held.pieces_join(values, computed_strips, length, done, done + computed_piece)
+    done += computed_piece
+    if not fitted and not last_fitted and binned_end(computed_strips, length, done) is some(end) {
+      @add_binned(computed_strips, length, done, end, value_at)
+      proof held.pieces_join(values, computed_strips, length, done, end)
+      done = end
+    }
+
+    last_fitted = fitted
+  }
+}
+
+inline fn gather(
+  edit block: [F64; computed_block],
+  length: Size,
+  done: Size,
+  value_at: pure fn(Size) -> F64,
+) {
+  require computed_strips * length <= 1 << 56, done + computed_piece <= length
+  spec values = listed(computed_strips * length, value_at)
+  claim held_between(block, 0, computed_block)
+    == held_in_strips(values, computed_strips, length, done, done + computed_piece)
+
+  for strip in 0..computed_strips {
+    invariant has_pieces(block, strip * computed_piece, values, length, done)
+
+    for k in 0..computed_piece {
+      invariant has_pieces(block, strip * computed_piece + k, values, length, done)
+
+      block[strip * computed_piece + k] = value_at(strip * length + done + k)
+    }
+  }
+
+  proof pieces_make_a_block(block, computed_strips, values, length, done)
 }
 
 // A strip is a whole number of pieces. A short run isn't cut into strips at all.
@@ -116,29 +233,10 @@ inline fn strip_length(count: Size, strips: Size, piece: Size) -> Size {
   if count < min_long_run { 0 } else { count / (strips * piece) * piece }
 }
 
-// Adds strips that lie end to end. `add_step` adds the next piece of each, and says whether they
-// fitted windows. Where they keep missing, the values go through bins for a while.
-inline fn Tally.add_strips(
-  edit self,
-  length: Size,
-  strips: Size,
-  piece: Size,
-  value_at: pure fn(Size) -> F64,
-  add_step: fn(edit Tally, Size) -> Bool,
-) {
-  steps = length / piece
-  var step = 0, last_fitted = true
-  while step < steps {
-    fitted = add_step(edit self, step * piece)
-    step += 1
-    if not fitted and not last_fitted and (steps - step) * piece * strips >= min_long_run {
-      end = min(step + max_binned_run / (piece * strips), steps)
-      @add_binned(strips, length, step * piece, end * piece, value_at)
-      step = end
-    }
-
-    last_fitted = fitted
-  }
+// Returns how far along each strip to use bins, or none if too few values are left for them.
+inline fn binned_end(strips: Size, length: Size, done: Size) -> Size? {
+  if (length - done) * strips < min_long_run { return none }
+  min(done + max_binned_run / strips, length)
 }
 
 // Returns whether the values fitted a window. They're added either way.
@@ -176,13 +274,24 @@ fn Tally.add_binned(
   value_at: pure fn(Size) -> F64,
 ) {
   require start <= end <= length, (end - start) % 2 == 0, strips * length <= 1 << 56
+  spec values = listed(strips * length, value_at)
+  claim @held() == (old self).held().plus(held_in_strips(values, strips, length, start, end))
 
   @is_used = true
 
   // Neighbors often share an exponent. With a set of bins each, they needn't wait for each other.
   var even = Bins.new(), odd = Bins.new()
   for strip in 0..strips {
+    invariant @is_used
+    invariant @held_with(even, odd)
+      == (old self).held().plus(held_in_strips(values, strip, length, start, end))
+
+    spec before = @held_with(even, odd)
+    spec first = strip * length + start
     for pair in 0..(end - start) / 2 {
+      invariant @is_used
+      invariant @held_with(even, odd) == before.plus(held_between(values, first, first + 2 * pair))
+
       at = strip * length + start + 2 * pair
       @add_through(edit even, value_at(at))
       @add_through(edit odd, value_at(at + 1))
@@ -192,8 +301,16 @@ fn Tally.add_binned(
   bins.add_both(even, odd, edit @units)
 }
 
+spec fn Tally.held_with(self, even: Bins, odd: Bins) -> Held {
+  Held { units: @units.value() + even.units() + odd.units(), kind: @kind }
+}
+
 inline fn Tally.add_through(edit self, edit through: Bins, value: F64) {
   require @is_used
+  claim @units.value() + through.units()
+    == (old @units).value() + (old through).units() + units_in_finite(value)
+  claim @kind == kind_of_sum(old @kind, kind_of(value))
+  claim @is_used
 
   if not through.try_add(value) {
     through.pour(doubles.head_of(value), edit @units)

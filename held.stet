@@ -1,0 +1,98 @@
+// Words for claims about what a run of values holds, however it's cut up. None of this is built.
+
+import ./doubles { units_in_all, units_in_finite }
+import ./kind { Kind, kind_of, kind_of_all, kind_of_sum }
+
+// The exact sum of the finite values in units (see doubles.stet), and what the others make of it.
+pub spec data Held { units: Int, kind: Kind }
+
+pub spec fn Held.nothing() -> Held { Held { units: 0, kind: :finite } }
+
+pub spec fn Held.of(value: F64) -> Held {
+  Held { units: units_in_finite(value), kind: kind_of(value) }
+}
+
+pub spec fn Held.plus(self, other: Held) -> Held {
+  Held { units: @units + other.units, kind: kind_of_sum(@kind, other.kind) }
+}
+
+// The first `count` values that a function gives. A call that panics is listed as 0, but then the
+// adding panics too, and its claims don't apply.
+pub spec fn listed(count: Int, value_at: pure fn(Size) -> F64) -> [F64] {
+  require 0 <= count <= 1 << 56
+  claim result.size == count
+  claim every at in 0..count { identical(result[at], tried(value_at, at) else 0.0) }
+
+  range_list(0, count).map(at => tried(value_at, at) else 0.0)
+}
+
+// To a proof, this is none if the call panics.
+fn tried(value_at: pure fn(Size) -> F64, at: Size) -> F64? { value_at(at) }
+
+// What the values from `start` to `end` hold.
+pub spec fn held_between(values: [F64], start: Int, end: Int) -> Held {
+  if not 0 <= start < end <= values.size { return Held.nothing() }
+  held_between(values, start, end - 1).plus(Held.of(values[end - 1]))
+}
+
+// What the values from `start` to `end` of each strip hold, where the strips lie end to end.
+pub spec fn held_in_strips(values: [F64], strips: Int, length: Int, start: Int, end: Int) -> Held {
+  if strips <= 0 { return Held.nothing() }
+
+  first = (strips - 1) * length
+  earlier = held_in_strips(values, strips - 1, length, start, end)
+  earlier.plus(held_between(values, first + start, first + end))
+}
+
+pub proof fn runs_join(values: [F64], start: Int, middle: Int, end: Int) {
+  require 0 <= start <= middle <= end <= values.size
+  claim held_between(values, start, end)
+    == held_between(values, start, middle).plus(held_between(values, middle, end))
+
+  if end > middle { runs_join(values, start, middle, end - 1) }
+}
+
+// A run holds the same wherever it's copied to.
+pub proof fn copies_agree(copied: [F64], to: Int, values: [F64], from: Int, count: Int) {
+  require 0 <= to <= to + count <= copied.size, 0 <= from <= from + count <= values.size
+  require every at in to..to + count { identical(copied[at], values[from + at - to]) }
+  claim held_between(copied, to, to + count) == held_between(values, from, from + count)
+
+  if count > 0 { copies_agree(copied, to, values, from, count - 1) }
+}
+
+// This ties a run to the words that the claims on a block use.
+pub proof fn block_is_a_run(block: [F64], count: Int, values: [F64], from: Int) {
+  require 0 <= count <= block.size, 0 <= from <= from + count <= values.size
+  require every at in 0..count { identical(block[at], values[from + at]) }
+  claim held_between(values, from, from + count)
+    == Held { units: units_in_all(block, count), kind: kind_of_all(block, count) }
+
+  if count > 0 { block_is_a_run(block, count - 1, values, from) }
+}
+
+pub proof fn pieces_join(values: [F64], strips: Int, length: Int, middle: Int, end: Int) {
+  require strips >= 0, strips * length <= values.size, 0 <= middle <= end <= length
+  claim held_in_strips(values, strips, length, 0, end)
+    == held_in_strips(values, strips, length, 0, middle)
+      .plus(held_in_strips(values, strips, length, middle, end))
+
+  if strips > 0 {
+    first = (strips - 1) * length
+    pieces_join(values, strips - 1, length, middle, end)
+    runs_join(values, first, first + middle, first + end)
+  }
+}
+
+// Whole strips have each value once, with no gap and no overlap.
+pub proof fn strips_cover(values: [F64], strips: Int, length: Int) {
+  require strips >= 0, length >= 0, strips * length <= values.size
+  claim held_in_strips(values, strips, length, 0, 0) == Held.nothing()
+  claim held_in_strips(values, strips, length, 0, length)
+    == held_between(values, 0, strips * length)
+
+  if strips > 0 {
+    strips_cover(values, strips - 1, length)
+    runs_join(values, 0, (strips - 1) * length, strips * length)
+  }
+}
