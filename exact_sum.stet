@@ -5,8 +5,11 @@ pub module
 
 must only panic explicitly
 
+part proofs/exact_sum
+
 import parallel
 import ./doubles { units_in_finite }
+import ./held { Held, listed }
 import ./kind { Kind, kind_of, kind_of_negation, kind_of_sum }
 import ./limbs
 import ./tally { Tally, is_total_of }
@@ -25,62 +28,106 @@ const batch_size = 80
 
 // Returns the exact sum, rounded once, as `Accumulator.total` describes. It uses all cores.
 pub fn sum(values: [F64]) -> F64 {
+  claim is_total_of(result, Held.of_all(values).units, Held.of_all(values).kind)
+
+  proof held.block_is_a_list(values, values.size)
   if values.size <= max_block { return tally.total_of_block(values, true) }
   accumulate(values).total()
 }
 
 // Adds the values on all cores, and leaves the sum unrounded.
 pub fn accumulate(values: [F64]) -> Accumulator {
+  claim result.held() == Held.of_all(values)
+
   if values.size < 2 * min_share {
     var own = Accumulator.new()
     own.add_all(values)
     return own
   }
 
-  in_shares(values.size, shares_for(values.size), (edit own, start, end) => {
-    own.add_all(values[start..end])
+  shares = shares_for(values.size)
+  size = values.size.ceil_div(shares)
+  filled = parallel.filled_by(shares, share => {
+    tally_of(values[start_of(share, size, values.size)..start_of(share + 1, size, values.size)])
   })
+
+  proof shares_cover(filled, shares, size, values)
+  merged(filled)
 }
 
 // Adds `value_at(i)` for each i in `0..count`, on all cores, without making a list of them.
 pub inline fn accumulate_by(count: Size, value_at: pure fn(Size) -> F64) -> Accumulator {
+  spec values = listed(count, value_at)
+  claim result.held() == Held.of_all(values)
+
   if count >= batch_size { return accumulate_many(count, shares_for(count), value_at) }
 
   var few = Accumulator.new()
-  for at in 0..count { few.batch[at] = value_at(at) }
+  for at in 0..count {
+    invariant identical(few.batch[..at], values[..at])
+
+    few.batch[at] = value_at(at)
+  }
+
   few.waiting = count
+  proof held.block_is_a_list(few.batch, count)
   few
 }
 
 fn accumulate_many(count: Size, shares: Shares, value_at: pure fn(Size) -> F64) -> Accumulator {
-  in_shares(count, shares, (edit own, start, end) => {
-    own.add_computed(end - start, at => value_at(start + at))
+  spec values = listed(count, value_at)
+  claim result.held() == Held.of_all(values)
+
+  if shares == 1 { return Accumulator { tally: tally_by(0, count, value_at) } }
+
+  size = count.ceil_div(shares)
+  filled = parallel.filled_by(shares, share => {
+    tally_by(start_of(share, size, count), start_of(share + 1, size, count), value_at)
   })
+
+  prove every share in 0..shares {
+    identical(
+      listed(start_of(share + 1, size, count), value_at)[start_of(share, size, count)..],
+      share_of(values, share, size),
+    )
+  }
+
+  proof shares_cover(filled, shares, size, values)
+  merged(filled)
 }
 
 fn shares_for(count: Size) -> Shares { (count / min_share).clamp(1, max_shares) }
 
-inline fn in_shares(
-  count: Size,
-  shares: Shares,
-  add: pure fn(edit Tally, Size, Size),
-) -> Accumulator {
-  if shares == 1 {
-    var own = Tally.new()
-    add(edit own, 0, count)
-    return Accumulator { tally: own }
-  }
+// Where a share starts, which is also where the one before it ends.
+inline fn start_of(share: Size, size: Size, count: Size) -> Size { min(share * size, count) }
 
-  share_size = count.ceil_div(shares)
-  filled = parallel.filled_by(shares, share => {
-    start = min(share * share_size, count)
-    var own = Tally.new()
-    add(edit own, start, min(start + share_size, count))
-    own
-  })
+inline fn tally_of(values: [F64]) -> Tally {
+  claim result.held() == Held.of_all(values)
+
+  var own = Tally.new()
+  own.add_all(values)
+  own
+}
+
+inline fn tally_by(start: Size, end: Size, value_at: pure fn(Size) -> F64) -> Tally {
+  require start <= end
+  claim result.held() == Held.of_all(listed(end, value_at)[start..])
+
+  var own = Tally.new()
+  own.add_computed(end - start, at => value_at(start + at))
+  own
+}
+
+fn merged(filled: [Tally]) -> Accumulator {
+  claim result.held() == held_by_all(filled, filled.size)
 
   var whole = Tally.new()
-  for own in filled { whole.merge(own) }
+  for at, own in filled {
+    invariant whole.held() == held_by_all(filled, at)
+
+    whole.merge(own)
+  }
+
   Accumulator { tally: whole }
 }
 
@@ -100,6 +147,8 @@ spec fn Accumulator.units(self) -> Int {
 spec fn Accumulator.kind(self) -> Kind {
   kind_of_sum(@tally.kind, kind.kind_of_all(@batch, @waiting))
 }
+
+spec fn Accumulator.held(self) -> Held { Held { units: @units(), kind: @kind() } }
 
 pub inline fn Accumulator.new() -> Accumulator {
   claim result.units() == 0 and result.kind() == :finite
@@ -128,12 +177,18 @@ pub inline fn Accumulator.add(edit self, value: F64) {
 
 // Adds each value, on this thread. It's faster than calling `add` for each.
 pub fn Accumulator.add_all(edit self, values: [F64]) {
+  claim @held() == (old self).held().plus(Held.of_all(values))
   claim never allocates
   claim never panics except [limbs.out_of_range]
 
   end = @waiting + values.size
+  proof held.block_is_a_list(@batch, @waiting)
+  proof held.block_is_a_list(@batch[..@waiting], @waiting)
   if end < batch_size {
     @batch[@waiting..end].copy_from(values)
+    prove identical(@batch[..end], (old @batch)[..@waiting] + values)
+    proof held.lists_join((old @batch)[..@waiting], values)
+    proof held.block_is_a_list(@batch, end)
     @waiting = end
     return
   }

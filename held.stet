@@ -1,7 +1,7 @@
 // Words for claims about what a run of values holds, however it's cut up. None of this is built.
 
 import ./doubles { units_in_all, units_in_finite }
-import ./kind { Kind, kind_of, kind_of_all, kind_of_sum }
+import ./kind { Kind, kind_by_the_rule, kind_of, kind_of_all, kind_of_sum }
 
 // The exact sum of the finite values in units (see doubles.stet), and what the others make of it.
 pub spec data Held { units: Int, kind: Kind }
@@ -10,6 +10,10 @@ pub spec fn Held.nothing() -> Held { Held { units: 0, kind: :finite } }
 
 pub spec fn Held.of(value: F64) -> Held {
   Held { units: units_in_finite(value), kind: kind_of(value) }
+}
+
+pub spec fn Held.of_all(values: [F64]) -> Held {
+  Held { units: values.sum(value => units_in_finite(value)), kind: kind_by_the_rule(values) }
 }
 
 pub spec fn Held.plus(self, other: Held) -> Held {
@@ -42,6 +46,29 @@ pub spec fn held_in_strips(values: [F64], strips: Int, length: Int, start: Int, 
   first = (strips - 1) * length
   earlier = held_in_strips(values, strips - 1, length, start, end)
   earlier.plus(held_between(values, first + start, first + end))
+}
+
+pub proof fn lists_join(a: [F64], b: [F64]) {
+  claim Held.of_all(a + b) == Held.of_all(a).plus(Held.of_all(b))
+
+  kind.merging_follows_the_rule(a, b)
+}
+
+// Adding values one at a time gives their sum, and follows the rule for infinities and NaN.
+pub proof fn block_is_a_list(values: [F64], count: Int) {
+  require 0 <= count <= values.size
+  claim Held.of_all(values[..count])
+    == Held { units: units_in_all(values, count), kind: kind_of_all(values, count) }
+
+  kind.adding_follows_the_rule(values, count)
+  if count > 0 { block_is_a_list(values, count - 1) }
+}
+
+pub proof fn run_is_a_list(values: [F64]) {
+  claim held_between(values, 0, values.size) == Held.of_all(values)
+
+  block_is_a_list(values, values.size)
+  block_is_a_run(values, values.size, values, 0)
 }
 
 pub proof fn runs_join(values: [F64], start: Int, middle: Int, end: Int) {

@@ -68,10 +68,11 @@ pub fn Tally.add(edit self, value: F64) {
 }
 
 pub fn Tally.add_all(edit self, values: [F64]) {
-  claim @held() == (old self).held().plus(held_between(values, 0, values.size))
+  claim @held() == (old self).held().plus(Held.of_all(values))
   claim never allocates
   claim never panics except [limbs.out_of_range]
 
+  proof held.run_is_a_list(values)
   length = strip_length(values.size, list_strips, list_piece)
   @add_list_strips(values, length)
   for first in list_strips * length..values.size by max_block {
@@ -143,8 +144,9 @@ inline fn read_ahead(values: [F64], at: Size) -> F64 {
 
 pub inline fn Tally.add_computed(edit self, count: Size, value_at: pure fn(Size) -> F64) {
   spec values = listed(count, value_at)
-  claim @held() == (old self).held().plus(held_between(values, 0, count))
+  claim @held() == (old self).held().plus(Held.of_all(values))
 
+  proof held.run_is_a_list(values)
   var block = [0.0; computed_block]
   length = strip_length(count, computed_strips, computed_piece)
   @add_computed_strips(edit block, length, value_at)

@@ -1,0 +1,32 @@
+// Why the shares have each value once.
+
+part of exact_sum
+
+// What the first `count` tallies hold between them.
+spec fn held_by_all(filled: [Tally], count: Int) -> Held {
+  if not 1 <= count <= filled.size { return Held.nothing() }
+  held_by_all(filled, count - 1).plus(filled[count - 1].held())
+}
+
+spec fn share_of(values: [F64], share: Int, size: Int) -> [F64] {
+  require share >= 0, size >= 0
+
+  values[min(share * size, values.size)..min((share + 1) * size, values.size)]
+}
+
+proof fn shares_cover(filled: [Tally], shares: Int, size: Int, values: [F64]) {
+  require 0 <= shares <= filled.size, size >= 0
+  require every share in 0..shares {
+    filled[share].held() == Held.of_all(share_of(values, share, size))
+  }
+
+  claim held_by_all(filled, shares) == Held.of_all(values[..min(shares * size, values.size)])
+
+  if shares > 0 {
+    earlier = values[..min((shares - 1) * size, values.size)]
+    last = share_of(values, shares - 1, size)
+    shares_cover(filled, shares - 1, size, values)
+    held.lists_join(earlier, last)
+    prove identical(values[..min(shares * size, values.size)], earlier + last)
+  }
+}
