@@ -380,6 +380,14 @@ pub spec fn is_total_of(total: F64, units: Int, sum_kind: Kind) -> Bool {
   if sum_kind == :finite {
     rounding.rounds_to(units, total.bits())
   } else {
-    kind_of(total) == sum_kind
+    kind_of(total) == sum_kind and (sum_kind != :nan or total.bits() == F64.nan().bits())
   }
+}
+
+// That leaves no choice, so equal sums have equal bits.
+pub proof fn only_one_total_is_right(a: F64, b: F64, units: Int, sum_kind: Kind) {
+  require is_total_of(a, units, sum_kind), is_total_of(b, units, sum_kind)
+  claim a.bits() == b.bits()
+
+  if sum_kind == :finite { rounding.only_one_double_is_right(units, a.bits(), b.bits()) }
 }
