@@ -103,6 +103,7 @@ inline fn start_of(share: Size, size: Size, count: Size) -> Size { min(share * s
 
 inline fn tally_of(values: [F64]) -> Tally {
   claim result.held() == Held.of_all(values)
+  claim never allocates
 
   var own = Tally.new()
   own.add_all(values)

@@ -5,7 +5,7 @@ import ./exact_sum { Accumulator, accumulate, accumulate_by, sum }
 import ./held { Held }
 import ./kind
 import ./rounding
-import ./tally
+import ./tally { Tally }
 
 // The rule for infinities and NaN, and the rounding of any other sum.
 pub fn sum_by_the_rules(values: [F64]) -> F64 {
@@ -84,4 +84,13 @@ proof fn negations_cancel(values: [F64]) {
   claim Held.of_all(values.map(value => -value)).units == -Held.of_all(values).units
 
   prove every value in values { units_in_finite(-value) == -units_in_finite(value) }
+}
+
+// A share of computed values allocates nothing, unless the caller's function does.
+pub fn computed_share(values: [F64]) -> Tally {
+  claim never allocates
+
+  var own = Tally.new()
+  own.add_computed(values.size, at => values[at])
+  own
 }
