@@ -57,7 +57,7 @@ pub fn accumulate(values: [F64]) -> Accumulator {
 
 // Adds `value_at(i)` for each i in `0..count`, on all cores, without making a list of them.
 pub inline fn accumulate_by(count: Size, value_at: pure fn(Size) -> F64) -> Accumulator {
-  spec values = listed(count, value_at)
+  spec values = listed(0, count, value_at)
   claim result.held() == Held.of_all(values)
 
   if count >= batch_size { return accumulate_many(count, shares_for(count), value_at) }
@@ -75,7 +75,7 @@ pub inline fn accumulate_by(count: Size, value_at: pure fn(Size) -> F64) -> Accu
 }
 
 fn accumulate_many(count: Size, shares: Shares, value_at: pure fn(Size) -> F64) -> Accumulator {
-  spec values = listed(count, value_at)
+  spec values = listed(0, count, value_at)
   claim result.held() == Held.of_all(values)
 
   if shares == 1 { return Accumulator { tally: tally_by(0, count, value_at) } }
@@ -86,10 +86,8 @@ fn accumulate_many(count: Size, shares: Shares, value_at: pure fn(Size) -> F64) 
   })
 
   prove every share in 0..shares {
-    identical(
-      listed(start_of(share + 1, size, count), value_at)[start_of(share, size, count)..],
-      share_of(values, share, size),
-    )
+    own = listed(start_of(share, size, count), start_of(share + 1, size, count), value_at)
+    identical(own, share_of(values, share, size))
   }
 
   proof shares_cover(filled, shares, size, values)
@@ -112,7 +110,7 @@ inline fn tally_of(values: [F64]) -> Tally {
 
 inline fn tally_by(start: Size, end: Size, value_at: pure fn(Size) -> F64) -> Tally {
   require start <= end
-  claim result.held() == Held.of_all(listed(end, value_at)[start..])
+  claim result.held() == Held.of_all(listed(start, end, value_at))
 
   var own = Tally.new()
   own.add_computed(end - start, at => value_at(start + at))

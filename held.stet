@@ -20,17 +20,18 @@ pub spec fn Held.plus(self, other: Held) -> Held {
   Held { units: @units + other.units, kind: kind_of_sum(@kind, other.kind) }
 }
 
-// The first `count` values that a function gives. A call that panics is listed as 0, but then the
-// adding panics too, and its claims don't apply.
-pub spec fn listed(count: Int, value_at: pure fn(Size) -> F64) -> [F64] {
-  require 0 <= count <= 1 << 56
-  claim result.size == count
-  claim every at in 0..count { identical(result[at], tried(value_at, at) else 0.0) }
+// The values that a function gives from `start` to `end`. A claim that uses this says nothing if
+// one of those calls would panic.
+pub spec fn listed(start: Int, end: Int, value_at: pure fn(Size) -> F64) -> [F64] {
+  require 0 <= start <= end <= 1 << 56
+  claim result.size == end - start
+  claim every at in 0..end - start { identical(result[at], tried(value_at, start + at) else 0.0) }
 
-  range_list(0, count).map(at => tried(value_at, at) else 0.0)
+  range_list(start, end).map(at => tried(value_at, at) else 0.0)
 }
 
-// To a proof, this is none if the call panics.
+// Without this, the prover would want a caller's function to be safe at every index, even past the
+// end of its list. To a proof, this is none if the call panics.
 fn tried(value_at: pure fn(Size) -> F64, at: Size) -> F64? { value_at(at) }
 
 // What the values from `start` to `end` hold.

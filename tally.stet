@@ -143,7 +143,7 @@ inline fn read_ahead(values: [F64], at: Size) -> F64 {
 }
 
 pub inline fn Tally.add_computed(edit self, count: Size, value_at: pure fn(Size) -> F64) {
-  spec values = listed(count, value_at)
+  spec values = listed(0, count, value_at)
   claim @held() == (old self).held().plus(Held.of_all(values))
 
   proof held.run_is_a_list(values)
@@ -151,7 +151,7 @@ pub inline fn Tally.add_computed(edit self, count: Size, value_at: pure fn(Size)
   length = strip_length(count, computed_strips, computed_piece)
   @add_computed_strips(edit block, length, value_at)
   proof held.copies_agree(
-    listed(computed_strips * length, value_at),
+    listed(0, computed_strips * length, value_at),
     0,
     values,
     0,
@@ -181,7 +181,7 @@ inline fn Tally.add_computed_strips(
   value_at: pure fn(Size) -> F64,
 ) {
   require computed_strips * length <= 1 << 56, length % computed_piece == 0
-  spec values = listed(computed_strips * length, value_at)
+  spec values = listed(0, computed_strips * length, value_at)
   claim @held() == (old self).held().plus(held_between(values, 0, values.size))
 
   proof held.strips_cover(values, computed_strips, length)
@@ -213,7 +213,7 @@ inline fn gather(
   value_at: pure fn(Size) -> F64,
 ) {
   require computed_strips * length <= 1 << 56, done + computed_piece <= length
-  spec values = listed(computed_strips * length, value_at)
+  spec values = listed(0, computed_strips * length, value_at)
   claim held_between(block, 0, computed_block)
     == held_in_strips(values, computed_strips, length, done, done + computed_piece)
 
@@ -276,7 +276,7 @@ fn Tally.add_binned(
   value_at: pure fn(Size) -> F64,
 ) {
   require start <= end <= length, (end - start) % 2 == 0, strips * length <= 1 << 56
-  spec values = listed(strips * length, value_at)
+  spec values = listed(0, strips * length, value_at)
   claim @held() == (old self).held().plus(held_in_strips(values, strips, length, start, end))
 
   @is_used = true
