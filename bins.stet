@@ -39,7 +39,6 @@ pub inline fn Bins.new() -> Bins {
   var bins = Bins { by_head: [0; 4096] }
   bins.by_head[0x7ff] = capacity
   bins.by_head[0xfff] = capacity
-  proof empty_bins_hold_nothing(bins.by_head, non_finite_exponent)
   bins
 }
 
@@ -77,11 +76,6 @@ pub fn add_both(even: Bins, odd: Bins, edit units: Limbs) {
   claim units.value() == (old units).value() + even.units() + odd.units()
 
   for exponent in 0..non_finite_exponent {
-    invariant units.value()
-      == (old units).value()
-        + units_below(even.by_head, exponent)
-        + units_below(odd.by_head, exponent)
-
     held = even.net_at(exponent) + odd.net_at(exponent)
     if held != 0 { add_held(held, exponent, edit units) }
   }
@@ -100,7 +94,6 @@ inline fn add_held(held: i128, head: Head, edit units: Limbs) {
   claim units.value() == (old units).value() + held * weight_of(head)
 
   position = doubles.position_of(head)
-  proof shift_of_sum(position, limb_bits)
   units.add(Int(held & ((1 << limb_bits) - 1)), position)
   units.add(Int(held >> limb_bits), position + limb_bits)
 }

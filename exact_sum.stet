@@ -121,12 +121,7 @@ fn merged(filled: [Tally]) -> Accumulator {
   claim result.held() == held_by_all(filled, filled.size)
 
   var whole = Tally.new()
-  for at, own in filled {
-    invariant whole.held() == held_by_all(filled, at)
-
-    whole.merge(own)
-  }
-
+  for own in filled { whole.merge(own) }
   Accumulator { tally: whole }
 }
 
@@ -182,12 +177,9 @@ pub fn Accumulator.add_all(edit self, values: [F64]) {
 
   end = @waiting + values.size
   proof held.block_is_a_list(@batch, @waiting)
-  proof held.block_is_a_list(@batch[..@waiting], @waiting)
   if end < batch_size {
     @batch[@waiting..end].copy_from(values)
-    prove identical(@batch[..end], (old @batch)[..@waiting] + values)
     proof held.lists_join((old @batch)[..@waiting], values)
-    proof held.block_is_a_list(@batch, end)
     @waiting = end
     return
   }

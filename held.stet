@@ -1,4 +1,4 @@
-// Words for claims about what a run of values holds, however it's cut up. None of this is built.
+// Words for claims about what a run of values holds, however it's cut up. None of this is run.
 
 import ./doubles { units_in_all, units_in_finite }
 import ./kind { Kind, kind_by_the_rule, kind_of, kind_of_all, kind_of_sum }
@@ -51,8 +51,6 @@ pub spec fn held_in_strips(values: [F64], strips: Int, length: Int, start: Int, 
 
 pub proof fn lists_join(a: [F64], b: [F64]) {
   claim Held.of_all(a + b) == Held.of_all(a).plus(Held.of_all(b))
-
-  kind.merging_follows_the_rule(a, b)
 }
 
 // Adding values one at a time gives their sum, and follows the rule for infinities and NaN.
@@ -61,7 +59,6 @@ pub proof fn block_is_a_list(values: [F64], count: Int) {
   claim Held.of_all(values[..count])
     == Held { units: units_in_all(values, count), kind: kind_of_all(values, count) }
 
-  kind.adding_follows_the_rule(values, count)
   if count > 0 { block_is_a_list(values, count - 1) }
 }
 

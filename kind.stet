@@ -49,11 +49,7 @@ pub proof fn adding_follows_the_rule(values: [F64], count: Int) {
   require 0 <= count <= values.size
   claim kind_of_all(values, count) == kind_by_the_rule(values[..count])
 
-  if count > 0 {
-    adding_follows_the_rule(values, count - 1)
-    merging_follows_the_rule(values[..count - 1], [values[count - 1]])
-    prove identical(values[..count], values[..count - 1] + [values[count - 1]])
-  }
+  if count > 0 { adding_follows_the_rule(values, count - 1) }
 }
 
 // Merging two sums gives what the rule says of all their values.

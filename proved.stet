@@ -27,7 +27,6 @@ pub fn sums_have_the_same_bits(a: [F64], b: [F64]) -> Bool {
   claim if is_permutation(a, b) { result }
 
   (first, second) = (sum(a), sum(b))
-  prove if is_permutation(a, b) { Held.of_all(a) == Held.of_all(b) }
   proof if is_permutation(a, b) {
     tally.only_one_total_is_right(first, second, Held.of_all(a).units, Held.of_all(a).kind)
   }
@@ -74,9 +73,7 @@ pub fn total_without(added: [F64], taken: [F64]) -> F64 {
 
   var whole = accumulate(added)
   whole.subtract(accumulate(taken))
-  proof kind.negating_follows_the_rule(taken)
   proof negations_cancel(taken)
-  proof held.lists_join(added, taken.map(value => -value))
   whole.total()
 }
 

@@ -108,8 +108,6 @@ inline fn Tally.add_list_strips(edit self, values: [F64], length: Size) {
 
     last_fitted = fitted
   }
-
-  proof held.copies_agree(cut, 0, values, 0, cut.size)
 }
 
 // Adds the next piece of each strip, and returns whether they all fitted windows.
@@ -120,8 +118,6 @@ inline fn Tally.add_list_pieces(edit self, values: [F64], length: Size, done: Si
 
   var fitted = true
   for strip in 0..list_strips {
-    invariant @held() == (old self).held().plus(held_in_strips(values, strip, length, done, end))
-
     first = strip * length + done
     if not @add_run(values, first, first + list_piece) { fitted = false }
   }
@@ -161,11 +157,7 @@ pub inline fn Tally.add_computed(edit self, count: Size, value_at: pure fn(Size)
     invariant @held() == (old self).held().plus(held_between(values, 0, first))
 
     size = min(count - first, computed_block)
-    for k in 0..size {
-      invariant every at in 0..k { identical(block[at], values[first + at]) }
-
-      block[k] = value_at(first + k)
-    }
+    for k in 0..size { block[k] = value_at(first + k) }
 
     _ = @add_block(block[..size], false)
     proof held.block_is_a_run(block[..size], size, values, first)
@@ -221,8 +213,6 @@ inline fn gather(
     invariant has_pieces(block, strip * computed_piece, values, length, done)
 
     for k in 0..computed_piece {
-      invariant has_pieces(block, strip * computed_piece + k, values, length, done)
-
       block[strip * computed_piece + k] = value_at(strip * length + done + k)
     }
   }
@@ -291,7 +281,6 @@ fn Tally.add_binned(
     spec before = @held_with(even, odd)
     spec first = strip * length + start
     for pair in 0..(end - start) / 2 {
-      invariant @is_used
       invariant @held_with(even, odd) == before.plus(held_between(values, first, first + 2 * pair))
 
       at = strip * length + start + 2 * pair

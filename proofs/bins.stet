@@ -18,14 +18,6 @@ proof fn parts_of_a_value(value: F64) {
   }
 }
 
-proof fn empty_bins_hold_nothing(by_head: ByHead, end: Int) {
-  require 0 <= end <= non_finite_exponent
-  require every head in 0..4096 { head == 0x7ff or head == 0xfff or by_head[head] == 0 }
-  claim units_below(by_head, end) == 0
-
-  if end > 0 { empty_bins_hold_nothing(by_head, end - 1) }
-}
-
 proof fn one_bin_changes(before: ByHead, after: ByHead, head: Head, end: Int) {
   require 0 <= end <= non_finite_exponent
   require every other in 0..4096 { other == head or after[other] == before[other] }

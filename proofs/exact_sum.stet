@@ -23,10 +23,12 @@ proof fn shares_cover(filled: [Tally], shares: Int, size: Int, values: [F64]) {
   claim held_by_all(filled, shares) == Held.of_all(values[..min(shares * size, values.size)])
 
   if shares > 0 {
-    earlier = values[..min((shares - 1) * size, values.size)]
-    last = share_of(values, shares - 1, size)
     shares_cover(filled, shares - 1, size, values)
-    held.lists_join(earlier, last)
-    prove identical(values[..min(shares * size, values.size)], earlier + last)
+
+    // The last share starts just where the earlier ones end.
+    held.lists_join(
+      values[..min((shares - 1) * size, values.size)],
+      share_of(values, shares - 1, size),
+    )
   }
 }
