@@ -81,39 +81,58 @@ bench/unusual.stet times those, and tiny sums.
 Every finite double is a whole multiple of 2^-1074. An accumulator holds that whole number in 67
 limbs, which are 32 bits apart but 64 bits wide. Carries are settled after 2,047 additions
 (limbs.stet). Values reach the limbs in one of three ways (tally.stet):
-- **Through a window,** usually. It's a pair of limbs in vector registers, placed just under a block's
-  largest value. Eight significands at a time are shifted and added to it, and the block's sum then
-  goes into the row (window.stet). A short sum is rounded straight from its window.
+- **Through a window,** usually. It's a pair of limbs in vector registers, placed just under a
+  block's largest value. Eight significands at a time are shifted and added to it, and the block's
+  sum then goes into the row (window.stet). A short sum is rounded straight from its window.
 - **One at a time,** if a block doesn't fit a window. Each is shifted and added to two limbs.
-- **Through bins,** if a long run keeps missing. Significands that would get the same shift are first
-  added together, in 64 KB of stack (bins.stet).
+- **Through bins,** if a long run keeps missing. Significands that would get the same shift are
+  first added together, in 64 KB of stack (bins.stet).
 
-The values that you give to `add` wait in the accumulator until there's a block of 80.
+The values that you give to `add` wait in the accumulator until there's a block of 80. A long list
+is cut into a share for each thread, and a share into strips, which are read side by side.
 
 The limbs have room for 2^75 times the largest double. Only merging a sum with its own copy over and
 over can pass that. It's checked whenever carries are settled, and a sum that's too large panics.
 
 ## What's proved
-- `add`, `merge` and `subtract` change what an accumulator holds by exactly the right amount, for
-  every finite double, subnormals included. That covers the waiting values, and the windows that
-  they go through.
-- If all values were finite, `total` is the nearest double to what it holds, with ties to even. Only
-  one bit pattern fits that rule, so the order of those calls can't change it.
-- Infinities and NaN combine the same way in any order or grouping, and finite values never hide one.
+- `sum` returns the true sum of its values, rounded to the nearest double with ties to even.
+  `accumulate` and `accumulate_by` hold that sum exactly. So shares, strips and blocks take each
+  value once, and windows and bins lose nothing, subnormals included.
+- `add`, `add_all`, `merge` and `subtract` change what an accumulator holds by exactly the right
+  amount, and `total` rounds that in the same way.
+- Infinities, NaN and zero follow the three rules above, through all of those calls. Subtracting a
+  sum is the same as adding the negation of each of its values.
+- Only one bit pattern fits those rules, even for NaN, so order and sharing can't change a total.
+- If you subtract one sum of finite values from another, the same values in another order give +0,
+  and sums that differ at all never give zero.
 - No bin, and no limb of the row, overflows. A window's lower limb wraps by design, and the block's
   sum is still exact.
-- `add`, `add_all`, `merge`, `subtract` and `total` can only panic at the check above, and the
-  compiler checks that they never allocate.
+- The package can only panic at the size check above. The compiler checks that `add`, `add_all`,
+  `merge`, `subtract`, `total` and a thread's share never allocate. A call that's shared among
+  threads does allocate a list for the shares' sums.
+
+Each call's claims are in exact_sum.stet, and those about several calls are in proved.stet.
+
+### Where the proofs stop
+- They're about calls that return. The size check is made at run time.
+- `accumulate_by` is proved for the functions that this project gives it, one of which reads any
+  list. To have it proved for yours, put a claim on the function that calls it. Yours may panic or
+  allocate.
+- They assume that Stet's parallel loops give a plain loop's result, and that its vector code does
+  what the source says.
+- They rest on three short definitions: what a double's bits stand for (`units_in`, doubles.stet),
+  which double is nearest (`is_nearest`, rounding.stet), and the rule for infinities and NaN
+  (`kind_by_the_rule`, kind.stet). Tests compare totals with a big-integer model that uses none of
+  them.
 
 ## What's only tested
-- That `add_all`, `sum`, `accumulate` and `accumulate_by` add each value once, and that bins lose
-  nothing. They're compared bit for bit with adding one value at a time to the limbs, and with a
-  model that uses big integers.
-- That infinities and NaN combine as the three rules say, and where the size check starts to panic.
+- That calls return, and where the size check starts to panic.
 - That ordinary values fit a window, and so take the fast way.
-- Real threads and vectors, and speed: a script runs the demo at full size on 1, 2, 3, 4 and 7
-  threads, and without AVX-512. It expects the total that Python's `math.fsum` gives, within two
-  seconds. Another runs every call in those two builds, on values that go through windows, through
-  bins and one at a time. It compares every bit that's held with Python's integers.
-- The speed of values that fit no window: a script expects two seconds at most for a hundred million
-  on one core, and that rows which are just long enough for bins don't take much longer than others.
+- Real threads and vectors. test/every_call.py runs every call on 1, 2, 4 and 7 threads, and on 3
+  without AVX-512, with values that go through windows, through bins and one at a time. It compares
+  every bit that's held with Python's integers, unless the total is infinite or NaN.
+- Speed. test/hundred_million.sh runs the demo at full size on 1, 2, 3, 4 and 7 threads, and without
+  AVX-512. It expects the total that Python's `math.fsum` gives, within two seconds.
+  test/slow_ways.sh expects 20 ns at most for a value that fits no window, and that rows which are
+  just long enough for bins don't take much longer than shorter ones. Nothing checks the other times
+  on this page.
