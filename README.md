@@ -89,7 +89,7 @@ limbs, which are 32 bits apart but 64 bits wide. Carries are settled after 2,047
   first added together, in 64 KB of stack (bins.stet).
 
 The values that you give to `add` wait in the accumulator until there's a block of 80. A long list
-is cut into a share for each thread, and a share into strips, which are read side by side.
+is cut into shares for the threads, and a share into strips, which are read side by side.
 
 The limbs have room for 2^75 times the largest double. Only merging a sum with its own copy over and
 over can pass that. It's checked whenever carries are settled, and a sum that's too large panics.
