@@ -108,7 +108,8 @@ inline fn tally_of(values: [F64]) -> Tally {
   own
 }
 
-inline fn tally_by(start: Size, end: Size, value_at: pure fn(Size) -> F64) -> Tally {
+// A caller's function may allocate, so the claim that this doesn't is in proved.stet.
+internal inline fn tally_by(start: Size, end: Size, value_at: pure fn(Size) -> F64) -> Tally {
   require start <= end
   claim result.held() == Held.of_all(listed(start, end, value_at))
 

@@ -84,10 +84,9 @@ proof fn negations_cancel(values: [F64]) {
 }
 
 // A share of computed values allocates nothing, unless the caller's function does.
-pub fn computed_share(values: [F64]) -> Tally {
+pub fn computed_share(values: [F64], start: Size, end: Size) -> Tally {
+  require start <= end <= values.size
   claim never allocates
 
-  var own = Tally.new()
-  own.add_computed(values.size, at => values[at])
-  own
+  exact_sum.tally_by(start, end, at => values[at])
 }
