@@ -1,4 +1,5 @@
 import random
+import sim
 import ./model
 import ./plain
 import ./samples { Mix }
@@ -255,4 +256,22 @@ test "infinities in different shares meet" {
   values[2 * min_share] = -infinity
   expect sum(values).is_nan()
   expect accumulate_by(values.size, at => values[at]).total().is_nan()
+}
+
+// Returns the most that `sum`, `accumulate` or `accumulate_by` asks of the heap for these values.
+fn most_allocated(values: [F64]) -> Int {
+  by_sum = sim.bytes_allocated(() => { _ = sum(values) })
+  by_list = sim.bytes_allocated(() => { _ = accumulate(values) })
+  by_index = sim.bytes_allocated(() => { _ = accumulate_by(values.size, at => values[at]) })
+  max(by_sum, max(by_list, by_index))
+}
+
+test "a call that stays on one thread allocates nothing" {
+  count = each(1, batch_size - 1, batch_size, max_block + 1, 2 * min_share - 1)
+  expect most_allocated(samples.values(each(Mix.ocean, Mix.any_finite), count, 9)) == 0
+}
+
+test "a call that's shared among threads allocates a few kilobytes, and nothing for each value" {
+  values = samples.values(each(Mix.ocean, Mix.any_finite), 2 * min_share, 9)
+  expect most_allocated(values) <= 4096
 }
