@@ -5,6 +5,8 @@
 
 part proofs/limbs
 
+import ./doubles
+
 pub const limb_bits = 32
 
 // Additions reach the first 66 limbs. The top one only receives carries.
@@ -111,6 +113,7 @@ fn pass_carries(edit row: Row) {
   proved require every at in 0..top + 1 { is_within(row[at], Int.max_value() - limb_mask) }
   claim is_settled(row) and is_within(row[top], max_top)
   claim value_below(row, top + 1) == value_below(old row, top + 1)
+  claim before out_of_range() { not has_room_for(value_below(old row, top + 1)) }
 
   var carry = 0
   for at in 0..top {
@@ -127,11 +130,17 @@ fn pass_carries(edit row: Row) {
   spec below_top = row
   row[top] += carry
   proof one_limb_changes(below_top, row, top, top + 1)
+  proof lower_is_small(row, top)
   if not -max_top <= row[top] <= max_top { out_of_range() }
 }
 
 // No machine could add enough values to get here, but merging a sum with itself doubles it.
 pub fn out_of_range() -> never { panic("an exact sum is over 2^75 times the largest double") }
+
+// The room that README.md promises. This uses none of the row's own limits.
+spec fn has_room_for(units: Int) -> Bool {
+  is_within(units, doubles.units_in(F64.max_value().bits()) * (1 << 75))
+}
 
 // The number that the limbs stand for.
 pub spec fn Limbs.value(self) -> Int { value_below(@row, top + 1) }

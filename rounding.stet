@@ -5,7 +5,7 @@ part proofs/rounding
 import ./doubles {
   Significand, fraction_bits, magnitude_in, max_position, sign_bit, significand_bits,
 }
-import ./limbs { Limbs, Row, is_settled, limb_bits, top, value_below, weight }
+import ./limbs { Limbs, Row, is_settled, limb_bits, lower_is_small, top, value_below, weight }
 import ./window { Base, Subtotal }
 
 // Returns the nearest double, or of two that are equally near, the one whose significand is even.

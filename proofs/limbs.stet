@@ -52,3 +52,14 @@ proof fn carry_keeps_value(limb: Int, carry: Int, at: Int) {
 
   next_weight(at)
 }
+
+pub proof fn lower_is_small(digits: Row, at: Int) {
+  require is_settled(digits), 0 <= at <= top
+  claim 0 <= value_below(digits, at) < weight(at)
+  claim (value_below(digits, at) == 0) == every k in 0..at { digits[k] == 0 }
+
+  if at > 0 {
+    lower_is_small(digits, at - 1)
+    shift_of_sum(limb_bits * (at - 1), limb_bits)
+  }
+}

@@ -34,17 +34,6 @@ proof fn upper_is_not_negative(digits: Row, at: Int) {
   if at <= top { upper_is_not_negative(digits, at + 1) }
 }
 
-proof fn lower_is_small(digits: Row, at: Int) {
-  require is_settled(digits), 0 <= at <= top
-  claim 0 <= value_below(digits, at) < weight(at)
-  claim (value_below(digits, at) == 0) == every k in 0..at { digits[k] == 0 }
-
-  if at > 0 {
-    lower_is_small(digits, at - 1)
-    shift_of_sum(limb_bits * (at - 1), limb_bits)
-  }
-}
-
 proof fn top_has_the_sign(digits: Row) {
   require is_settled(digits)
   claim (digits[top] >= 0) == (number_in(digits) >= 0)
