@@ -102,6 +102,8 @@ inline fn start_of(share: Size, size: Size, count: Size) -> Size { min(share * s
 inline fn tally_of(values: [F64]) -> Tally {
   claim result.held() == Held.of_all(values)
   claim never allocates
+  claim never panics except [limbs.out_of_range]
+  claim terminates
 
   var own = Tally.new()
   own.add_all(values)
@@ -156,6 +158,7 @@ pub inline fn Accumulator.add(edit self, value: F64) {
   claim @kind() == kind_of_sum((old self).kind(), kind_of(value))
   claim never allocates
   claim never panics except [limbs.out_of_range]
+  claim terminates
 
   @batch[@waiting] = value
   prove doubles.units_in_all(@batch, @waiting + 1)
@@ -175,6 +178,7 @@ pub fn Accumulator.add_all(edit self, values: [F64]) {
   claim @held() == (old self).held().plus(Held.of_all(values))
   claim never allocates
   claim never panics except [limbs.out_of_range]
+  claim terminates
 
   end = @waiting + values.size
   proof held.block_is_a_list(@batch, @waiting)
@@ -197,6 +201,7 @@ pub fn Accumulator.merge(edit self, other: Accumulator) {
   claim @kind() == kind_of_sum((old self).kind(), other.kind())
   claim never allocates
   claim never panics except [limbs.out_of_range]
+  claim terminates
 
   @tally.merge(other.whole())
 }
@@ -208,6 +213,7 @@ pub fn Accumulator.subtract(edit self, other: Accumulator) {
   claim @kind() == kind_of_sum((old self).kind(), kind_of_negation(other.kind()))
   claim never allocates
   claim never panics except [limbs.out_of_range]
+  claim terminates
 
   @tally.subtract(other.whole())
 }
@@ -221,6 +227,7 @@ pub fn Accumulator.total(self) -> F64 {
   claim is_total_of(result, @units(), @kind())
   claim never allocates
   claim never panics except [limbs.out_of_range]
+  claim terminates
 
   if not @tally.is_used { return tally.total_of_block(@batch[..@waiting], false) }
   @whole().total()

@@ -4,6 +4,7 @@ import ./doubles { units_in_finite }
 import ./exact_sum { Accumulator, accumulate, accumulate_by, sum }
 import ./held { Held }
 import ./kind
+import ./limbs
 import ./rounding
 import ./tally { Tally }
 
@@ -87,6 +88,8 @@ proof fn negations_cancel(values: [F64]) {
 pub fn computed_share(values: [F64], start: Size, end: Size) -> Tally {
   require start <= end <= values.size
   claim never allocates
+  claim never panics except [limbs.out_of_range]
+  claim terminates
 
   exact_sum.tally_by(start, end, at => values[at])
 }
