@@ -116,14 +116,33 @@ Each call's claims are in exact_sum.stet, and those about several calls are in p
 ### Where the proofs stop
 - They're about calls that return. The size check is made at run time.
 - `accumulate_by` is proved for the functions that this project gives it, one of which reads any
-  list. To have it proved for yours, put a claim on the function that calls it. Yours may panic or
-  allocate.
+  list. To have it proved for yours, claim `is_sum_of` as shown below. Yours may panic or allocate.
 - They assume that Stet's parallel loops give a plain loop's result, and that its vector code does
   what the source says.
 - They rest on three short definitions: what a double's bits stand for (`units_in`, doubles.stet),
   which double is nearest (`is_nearest`, rounding.stet), and the rule for infinities and NaN
   (`kind_by_the_rule`, kind.stet). Tests compare totals with a big-integer model that uses none of
   them.
+
+### Proving it for your own function
+`is_sum_of(total, values)` says that a total is the true sum of the values, rounded by the rules
+above. It's only for claims, so the list here is never made.
+
+```stet
+import ocean/exact_sum
+
+fn heat(volumes: [F64], temperatures: [F64]) -> F64 {
+  require volumes.size == temperatures.size
+  spec cells = range_list(0, volumes.size).map(i => volumes[i] * temperatures[i])
+  claim exact_sum.is_sum_of(result, cells)
+
+  exact_sum.accumulate_by(volumes.size, i => volumes[i] * temperatures[i]).total()
+}
+
+fn main() {
+  Console.print("{heat([2.0, 3.0], [5.0, 7.0])}")  // This prints 31.
+}
+```
 
 ## What's only tested
 - That calls return, and where the size check starts to panic.

@@ -1,5 +1,5 @@
 #!/bin/sh
-# Uses the package from another program, which sees only what's public.
+# Proves and runs each example in README.md from another program, which sees only what's public.
 set -e
 
 package=$PWD
@@ -10,17 +10,21 @@ stet new caller tool empty
 cd caller
 stet add "$package" ocean/exact_sum
 
-cat > src/main.stet <<'END'
-import ocean/exact_sum
+# Each example becomes a file, and its comments say what it prints.
+awk -v folder="$folder" '
+  /^```stet$/ { file = folder "/example" ++count; next }
+  /^```$/ { file = "" }
+  file { print > file }
+' "$package/README.md"
 
-fn heat(volumes: [F64], temperatures: [F64]) -> F64 {
-  require volumes.size == temperatures.size
-  spec cells = range_list(0, volumes.size).map(i => volumes[i] * temperatures[i])
-  claim exact_sum.is_sum_of(result, cells)
+for example in "$folder"/example*; do
+  cp "$example" src/main.stet
+  stet prove
+  stet run > "$folder/printed"
+  sed -n 's/.*This prints \([-0-9.]*[0-9]\).*/\1/p' "$example" | diff - "$folder/printed"
+done
 
-  exact_sum.accumulate_by(volumes.size, i => volumes[i] * temperatures[i]).total()
-}
-
-fn main() { Console.print("{heat([2.0, 3.0], [5.0, 7.0])}") }
-END
-stet prove
+# A caller's claim has to say enough that a wrong total can't meet it.
+sed 's/\.total()$/.total() + 1.0/' "$(grep -l is_sum_of "$folder"/example*)" > src/main.stet
+stet check
+if stet prove; then exit 1; fi
