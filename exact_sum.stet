@@ -26,9 +26,15 @@ type Shares = Int where 1 <= it <= max_shares
 // Values that come one at a time wait until there are this many, and then go in as a block.
 const batch_size = 80
 
+// Whether a total is the true sum of the values, rounded as `Accumulator.total` describes. Claim
+// this of a function that calls `accumulate_by`, to have it proved for the values that you compute.
+pub spec fn is_sum_of(total: F64, values: [F64]) -> Bool {
+  is_total_of(total, Held.of_all(values).units, Held.of_all(values).kind)
+}
+
 // Returns the exact sum, rounded once, as `Accumulator.total` describes. It uses all cores.
 pub fn sum(values: [F64]) -> F64 {
-  claim is_total_of(result, Held.of_all(values).units, Held.of_all(values).kind)
+  claim is_sum_of(result, values)
 
   proof held.block_is_a_list(values, values.size)
   if values.size <= max_block { return tally.total_of_block(values, true) }

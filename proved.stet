@@ -1,7 +1,7 @@
 // The promises in README.md that take more than one call, or that are stated in a caller's terms.
 
 import ./doubles { units_in_finite }
-import ./exact_sum { Accumulator, accumulate, accumulate_by, sum }
+import ./exact_sum { Accumulator, accumulate, accumulate_by, is_sum_of, sum }
 import ./held { Held }
 import ./kind
 import ./limbs
@@ -38,7 +38,7 @@ pub fn sums_have_the_same_bits(a: [F64], b: [F64]) -> Bool {
 // Nor does sharing them out, whichever call each share is given to.
 pub fn total_of_shares(one: F64, row: [F64], shared: [F64], computed: [F64]) -> F64 {
   spec values = [one] + row + shared + computed
-  claim tally.is_total_of(result, Held.of_all(values).units, Held.of_all(values).kind)
+  claim is_sum_of(result, values)
 
   var whole = Accumulator.new()
   whole.add(one)
@@ -70,7 +70,7 @@ pub fn leak_between(before: [F64], after: [F64]) -> F64 {
 // Subtracting a sum is the same as adding the negation of each of its values.
 pub fn total_without(added: [F64], taken: [F64]) -> F64 {
   spec values = added + taken.map(value => -value)
-  claim tally.is_total_of(result, Held.of_all(values).units, Held.of_all(values).kind)
+  claim is_sum_of(result, values)
 
   var whole = accumulate(added)
   whole.subtract(accumulate(taken))
