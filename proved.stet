@@ -45,6 +45,8 @@ pub fn total_of_shares(one: F64, row: [F64], shared: [F64], computed: [F64]) -> 
   whole.add_all(row)
   whole.merge(accumulate(shared))
   whole.merge(accumulate_by(computed.size, at => computed[at]))
+
+  // Each call joins one more list to those before it.
   proof held.lists_join([one], row)
   proof held.lists_join([one] + row, shared)
   proof held.lists_join([one] + row + shared, computed)

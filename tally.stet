@@ -210,6 +210,7 @@ inline fn gather(
     == held_in_strips(values, computed_strips, length, done, done + computed_piece)
 
   for strip in 0..computed_strips {
+    // The earlier strips' pieces are in place.
     invariant has_pieces(block, strip * computed_piece, values, length, done)
 
     for k in 0..computed_piece {
