@@ -72,10 +72,10 @@ On four cores of a Xeon with AVX-512, a pass over those 117 million cells takes 
 The first three are about as fast as that machine can read memory. With only AVX2, each takes 20 to
 35 ms longer.
 
-Those times are for values that are zero or within 16 powers of ten of the largest one near them. On
-one core, any others take about 2 ns each in a long run. In rows of 80 or more they take 3 to 5 ns
-by `add_all` or `add`, and up to 7 ns by `accumulate_by`. That's only slower, and never less exact.
-bench/unusual.stet times those, and tiny sums.
+Those times are for values that are zero, or are within 16 powers of ten of the largest one near
+them and aren't subnormal. On one core, other finite values take 2 to 3 ns each in a long run. In
+rows of 80 or more they take about 3 to 7 ns. That's only slower, and never less exact.
+bench/unusual.stet times those, and tiny sums. With NaNs all through a run, it's about 12 ns.
 
 ## How it works
 Every finite double is a whole multiple of 2^-1074. An accumulator holds that whole number in 67
@@ -102,19 +102,22 @@ over can pass that. It's checked whenever carries are settled, and a sum that's 
   amount, and `total` rounds that in the same way.
 - Infinities, NaN and zero follow the three rules above, through all of those calls. Subtracting a
   sum is the same as adding the negation of each of its values.
-- Only one bit pattern fits those rules, even for NaN, so order and sharing can't change a total.
+- Only one double fits those rules, so order and sharing can't change a total.
 - If you subtract one sum of finite values from another, the same values in another order give +0,
   and sums that differ at all never give zero.
 - No bin, and no limb of the row, overflows. A window's lower limb wraps by design, and the block's
   sum is still exact.
-- The package can only panic at the size check above. The compiler checks that `add`, `add_all`,
-  `merge`, `subtract`, `total` and a thread's share never allocate. A call that's shared among
-  threads does allocate a list for the shares' sums.
+- `add`, `add_all`, `merge`, `subtract`, `total` and a thread's share always end, and can only panic
+  at the size check above. The compiler checks that they never allocate.
+- Settling carries never trips that check while the row is within 2^75 times the largest double.
+- No arithmetic or index anywhere in the package can panic.
 
 Each call's claims are in exact_sum.stet, and those about several calls are in proved.stet.
 
 ### Where the proofs stop
-- They're about calls that return. The size check is made at run time.
+- What they say of a total is about calls that return. The size check is made at run time.
+- Stet treats all NaNs as one, so they don't say which NaN a total is. The code always returns the
+  standard one, but only a caller in another language could see that, and no test does.
 - `accumulate_by` is proved for the functions that this project gives it, one of which reads any
   list. To have it proved for yours, claim `is_sum_of` as shown below. Yours may panic or allocate.
 - They assume that Stet's parallel loops give a plain loop's result, and that its vector code does
@@ -145,11 +148,16 @@ fn main() {
 ```
 
 ## What's only tested
-- That calls return, and where the size check starts to panic.
+- That `sum`, `accumulate` and `accumulate_by` return, and that the last only asks your function for
+  indexes below the count. Both are proved for a thread's share, but not for the code around it.
+- That those three allocate nothing for each value. A call that's shared among threads allocates a
+  list for the shares' sums.
+- That a sum which is too large does panic.
 - That ordinary values fit a window, and so take the fast way.
 - Real threads and vectors. test/every_call.py runs every call on 1, 2, 4 and 7 threads, and on 3
   without AVX-512, with values that go through windows, through bins and one at a time. It compares
   every bit that's held with Python's integers, unless the total is infinite or NaN.
+- The examples on this page, which test/as_a_caller.sh proves and runs from another program.
 - Speed. test/hundred_million.sh runs the demo at full size on 1, 2, 3, 4 and 7 threads, and without
   AVX-512. It expects the total that Python's `math.fsum` gives, within two seconds.
   test/slow_ways.sh expects 20 ns at most for a value that fits no window, and that rows which are
