@@ -1,16 +1,29 @@
 # Notes
 
 ## Open questions
-- SPEC.md doesn't say which zero a sum of zero is. Here it's always +0, even if every value was -0,
-  where IEEE 754 addition would give -0.
+None.
 
 ## Rules that must always hold
-1. The total is the true sum, rounded once to the nearest double, with ties going to even.
-2. The total has the same bits however the values were ordered or shared among threads.
-3. Nothing is lost: not a subnormal, and not a small value beside huge ones that cancel.
-4. No limb ever overflows, however long its carries have waited.
+1. The total is the true sum of the values and products, rounded once to the nearest double, with
+   ties going to even.
+2. The total has the same bits however the values, pairs or factors were ordered, and however they
+   were shared among threads.
+3. Nothing is lost: not a subnormal, not a small value beside huge ones that cancel, and not a bit
+   of a product of finite doubles, however large or small. Merging and subtracting never round.
+4. No limb ever overflows, however long its carries have waited. There's room for 2^64 of the
+   largest products at least. Past its room a sum panics, and never wraps.
 5. A NaN, or infinities of both signs, make the total NaN. Otherwise an infinity is the total.
-6. Adding a value allocates nothing, and a hundred million take no more than a second or two.
+6. A product is NaN if either factor is, or if it's zero times an infinity. Otherwise an infinite
+   factor makes it an infinity, signed as in multiplication. Finite factors never do.
+7. A sum that's exactly zero totals +0, whatever zeros went into it. One that's too small for any
+   double totals a zero with its own sign, and still says that it's positive or negative.
+8. A quotient of two sums is the true one, rounded once, and neither sum changes. So with finite
+   values and finite positive weights, a mean never lies outside its values. Signs, division by
+   zero, infinities and NaN follow IEEE 754, taking an exact zero as +0 and a finite sum as finite.
+9. Two lists of different lengths are refused, and never cut short.
+10. Adding a value or a product allocates nothing, and a hundred million ordinary ones take two
+    seconds at most.
+11. A program that uses no products, signs or quotients pays nothing for them.
 
 ## Other rules
 - A row of limbs has a fixed size, with room for 2^75 times the largest double. Only merging a sum
