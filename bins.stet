@@ -7,7 +7,7 @@
 part proofs/bins
 
 import ./doubles { Head, first_negative_head, non_finite_exponent, units_in_finite }
-import ./limbs { Limbs, limb_bits }
+import ./limbs { PlainLimbs, limb_bits }
 
 // A bin holds at least 1,024 significands, and its spare top bit takes one more without overflow.
 const capacity: u64 = (1 << 63) - 1
@@ -57,7 +57,7 @@ pub inline fn Bins.try_add(edit self, value: F64) -> Bool {
 }
 
 // Moves what one bin holds into the limbs.
-pub fn Bins.pour(edit self, head: Head, edit units: Limbs) {
+pub fn Bins.pour(edit self, head: Head, edit units: PlainLimbs) {
   claim units.value() + @units() == (old units).value() + (old self).units()
 
   if not doubles.is_finite(head) { return }
@@ -72,7 +72,7 @@ pub fn Bins.pour(edit self, head: Head, edit units: Limbs) {
 //
 // The four bins of each exponent go in together. A run of a few thousand scattered values fills
 // about half of the bins, and a test of each one would be too hard for the processor to predict.
-pub fn add_both(even: Bins, odd: Bins, edit units: Limbs) {
+pub fn add_both(even: Bins, odd: Bins, edit units: PlainLimbs) {
   claim units.value() == (old units).value() + even.units() + odd.units()
 
   for exponent in 0..non_finite_exponent {
@@ -89,7 +89,7 @@ inline fn Bins.net_at(self, exponent: Int) -> i128 {
 }
 
 // Bins have more bits than an addend, so what they hold goes in two pieces.
-inline fn add_held(held: i128, head: Head, edit units: Limbs) {
+inline fn add_held(held: i128, head: Head, edit units: PlainLimbs) {
   require -1 << 64 < held < 1 << 64, doubles.is_finite(head)
   claim units.value() == (old units).value() + held * weight_of(head)
 

@@ -1,4 +1,5 @@
-// A signed integer that's wide enough for any sum of doubles, held as a row of limbs.
+// A signed integer that's wide enough for any sum of doubles, or of their products, held as a row
+// of limbs.
 //
 // Limb i counts in steps of 2^(32 i), but has 64 bits to do it in. The spare bits let an addition
 // touch just two limbs, and leave its carries for later.
@@ -9,40 +10,45 @@ import ./doubles
 
 pub const limb_bits = 32
 
-// Additions reach the first 66 limbs. The top one only receives carries.
-pub const top = 66
+// The index of the top limb, in a row for doubles and in one for their products. Additions reach
+// the limbs below it, and it only receives carries.
+pub const plain_top = 66
+pub const wide_top = 132
 
 // A limb that's settled is less than 2^32, and an addition changes it by at most 2^52. After this
 // many, there's still room below 2^63 for a carry, and for the settled limb that a merge adds.
 const max_pending = 2047
 
-// This leaves room for the sum of 2^75 of the largest doubles.
+// This leaves room for the sum of 2^75 of the largest doubles, or 2^89 of the largest products.
 const max_top = 1 << 61
 
 const limb_mask = (1 << limb_bits) - 1
 
 // What one addition can bring, and how far it can be shifted.
 pub type Addend = Int where -(1 << 53) < it < 1 << 53
-pub type Shift = Int where 0 <= it < (top - 1) * limb_bits
+pub type Shift<top> = Int where 0 <= it < (top - 1) * limb_bits
 
-pub type Row = [Int; top + 1]
+pub type Row<top> = [Int; top + 1]
 
-pub type Limbs {
-  pub readonly row: Row,
+pub type Limbs<top> {
+  pub readonly row: Row<top>,
   // The number of additions since the carries were last settled.
   pending: Int where 0 <= it <= max_pending,
 }
   claim every at in 0..top { is_within(@row[at], limb_mask + @pending * (1 << 52)) }
   claim is_within(@row[top], max_top)
 
-pub fn Limbs.zero() -> Limbs {
+pub type PlainLimbs = Limbs<plain_top>
+pub type WideLimbs = Limbs<wide_top>
+
+pub fn Limbs.zero() -> Limbs<top> {
   claim result.value() == 0
 
   Limbs { row: [0; top + 1], pending: 0 }
 }
 
 // Adds addend * 2^shift.
-pub fn Limbs.add(edit self, addend: Addend, shift: Shift) {
+pub fn Limbs.add(edit self, addend: Addend, shift: Shift<top>) {
   claim @value() == (old self).value() + addend * (1 << shift)
 
   if @pending == max_pending { @settle() }
@@ -60,7 +66,7 @@ pub fn Limbs.add(edit self, addend: Addend, shift: Shift) {
 }
 
 // Adds wide * 2^shift, in three pieces.
-pub inline fn Limbs.add_wide(edit self, wide: i128, shift: Shift) {
+pub inline fn Limbs.add_wide(edit self, wide: i128, shift: Shift<top>) {
   require -(1 << 53) < wide >> (2 * limb_bits) < 1 << 53, shift < (top - 3) * limb_bits
   claim @value() == (old self).value() + wide * (1 << shift)
 
@@ -82,7 +88,7 @@ inline fn split(addend: Addend, offset: Int) -> (Int, Int) {
   ((addend <<% offset) & limb_mask, addend >> (limb_bits - offset))
 }
 
-pub fn Limbs.merge(edit self, other: Limbs) {
+pub fn Limbs.merge(edit self, other: Limbs<top>) {
   claim @value() == (old self).value() + other.value()
 
   @settle()
@@ -109,11 +115,11 @@ pub fn Limbs.settle(edit self) {
   @pending = 0
 }
 
-fn pass_carries(edit row: Row) {
+fn pass_carries<top>(edit row: Row<top>) {
   proved require every at in 0..top + 1 { is_within(row[at], Int.max_value() - limb_mask) }
   claim is_settled(row) and is_within(row[top], max_top)
   claim value_below(row, top + 1) == value_below(old row, top + 1)
-  claim before out_of_range() { not has_room_for(value_below(old row, top + 1)) }
+  claim before out_of_range(_) { not has_room_for(value_below(old row, top + 1), top) }
 
   var carry = 0
   for at in 0..top {
@@ -131,27 +137,34 @@ fn pass_carries(edit row: Row) {
   row[top] += carry
   proof one_limb_changes(below_top, row, top, top + 1)
   proof lower_is_small(row, top)
-  if not -max_top <= row[top] <= max_top { out_of_range() }
+  if not -max_top <= row[top] <= max_top { out_of_range(top) }
 }
 
 // No machine could add enough values to get here, but merging a sum with itself doubles it.
-pub fn out_of_range() -> never { panic("an exact sum is over 2^75 times the largest double") }
+pub fn out_of_range(top: Int) -> never {
+  if top == wide_top { panic("an exact sum is over 2^89 times the largest product") }
+  panic("an exact sum is over 2^75 times the largest double")
+}
 
 // The room that README.md promises. This uses none of the row's own limits.
-spec fn has_room_for(units: Int) -> Bool {
-  is_within(units, doubles.units_in(F64.max_value().bits()) * (1 << 75))
+spec fn has_room_for(units: Int, top: Int) -> Bool {
+  largest = doubles.units_in(F64.max_value().bits())
+  is_within(
+    units,
+    if top == wide_top { largest * largest * (1 << 89) } else { largest * (1 << 75) },
+  )
 }
 
 // The number that the limbs stand for.
 pub spec fn Limbs.value(self) -> Int { value_below(@row, top + 1) }
 
-pub spec fn value_below(row: Row, end: Int) -> Int {
+pub spec fn value_below<top>(row: Row<top>, end: Int) -> Int {
   if 1 <= end <= top + 1 { value_below(row, end - 1) + row[end - 1] * weight(end - 1) } else { 0 }
 }
 
 pub spec fn weight(at: Int) -> Int { 1 << (limb_bits * max(at, 0)) }
 
-pub spec fn is_settled(row: Row) -> Bool {
+pub spec fn is_settled<top>(row: Row<top>) -> Bool {
   every at in 0..top { 0 <= row[at] < 1 << limb_bits }
 }
 

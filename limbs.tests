@@ -10,15 +10,15 @@ fn Limbs.integer(self) -> Integer {
   total
 }
 
-fn repeated(addend: Addend, shift: Shift, times: Int) -> Limbs {
-  var limbs = Limbs.zero()
+fn repeated<top>(addend: Addend, shift: Shift<top>, times: Int) -> Limbs<top> {
+  var limbs = Limbs<top>.zero()
   for _ in 0..times { limbs.add(addend, shift) }
   limbs
 }
 
-type Step = add(Addend, Shift) | settle | negate | save | merge_saved
+type Step<top> = add(Addend, Shift<top>) | settle | negate | save | merge_saved
 
-fn after(take limbs: Limbs, step: Step, saved: Limbs) -> Limbs {
+fn after<top>(take limbs: Limbs<top>, step: Step<top>, saved: Limbs<top>) -> Limbs<top> {
   match step {
     :add(addend, shift) => limbs.add(addend, shift)
     :settle => limbs.settle()
@@ -30,8 +30,8 @@ fn after(take limbs: Limbs, step: Step, saved: Limbs) -> Limbs {
   limbs
 }
 
-fn check_steps(steps: [Step]) {
-  var limbs = Limbs.zero(), saved = Limbs.zero()
+fn check_steps<top>(steps: [Step<top>]) {
+  var limbs = Limbs<top>.zero(), saved = Limbs<top>.zero()
   for step in steps {
     before = limbs.integer()
     expected = match step {
@@ -41,7 +41,7 @@ fn check_steps(steps: [Step]) {
       :merge_saved => before.add(saved.integer())
     }
 
-    if not (expected.shr(2112).to_int() is some(high) and -1 << 61 <= high <= 1 << 61) {
+    if not (expected.shr(32 * top).to_int() is some(high) and -1 << 61 <= high <= 1 << 61) {
       sim.allow_panics(1)
       expect tasks.isolated(
         () => after(after(limbs, step, saved), :settle, saved)
@@ -56,13 +56,17 @@ fn check_steps(steps: [Step]) {
   }
 }
 
-test "limbs agree with a big integer, and panic once it's out of range" (steps: List<Step>) {
+test "limbs agree with a big integer, and panic once it's out of range" (
+  steps: List<Step<plain_top>>,
+) {
   check_steps(steps)
 }
 
+test "so do wide limbs" (steps: List<Step<wide_top>>) { check_steps(steps) }
+
 // Generated steps found this way to the limit, but they seldom get so far.
 test "merging saved copies over and over reaches the limit" {
-  var steps: List<Step> = [:add(-352699, 2078)]
+  var steps: List<Step<plain_top>> = [:add(-352699, 2078)]
   for _ in 0..60 { steps.extend([:save, :merge_saved, :merge_saved]) }
   check_steps(steps)
 }
@@ -73,12 +77,12 @@ test "carries are settled before the largest addends can overflow a limb" {
   shift = each(0, 31, 1055, 2079)
   times = each(2047, 2048, 2049, 10_000)
   expected = Integer.from_int(addend).shl(shift).mul_int(times)
-  expect repeated(addend, shift, times).integer() == expected
+  expect repeated<plain_top>(addend, shift, times).integer() == expected
 }
 
 test "rows that are as full as they can get still merge, negate and take more" {
   addend = each(max_addend, -max_addend)
-  full = repeated(addend, 31, 2 * max_pending)
+  full = repeated<plain_top>(addend, 31, 2 * max_pending)
   var limbs = copy full
   limbs.merge(full)
   for _ in 0..max_pending { limbs.add(addend, 31) }
@@ -87,8 +91,8 @@ test "rows that are as full as they can get still merge, negate and take more" {
   expect limbs.integer() == Integer.from_int(-addend).shl(31).mul_int(5 * max_pending + 1)
 }
 
-fn largest_double_doubled(addend: Addend, times: Size) -> Limbs {
-  var limbs = repeated(addend, 2045, 1)
+fn largest_double_doubled(addend: Addend, times: Size) -> PlainLimbs {
+  var limbs = repeated<plain_top>(addend, 2045, 1)
   for _ in 0..times { limbs.merge(copy limbs) }
   limbs
 }
@@ -99,4 +103,15 @@ test "there's room for 2^75 of the largest double, and beyond that it panics" {
 
   sim.allow_panics(1)
   expect tasks.isolated(() => largest_double_doubled(addend, 76)) fails tasks.StopReport { .. }
+}
+
+test "wide limbs have room for 2^89 of the largest product, and beyond that they panic" {
+  sign = each(1, -1)
+  var limbs = WideLimbs.zero()
+  limbs.add_wide(i128(sign * max_addend) * max_addend, 2 * 2045)
+  for _ in 0..89 { limbs.merge(copy limbs) }
+  expect limbs.integer() == Integer.from_int(sign * max_addend).mul_int(max_addend).shl(4090 + 89)
+
+  sim.allow_panics(1)
+  expect tasks.isolated(() => after(limbs, :merge_saved, limbs)) fails tasks.StopReport { .. }
 }

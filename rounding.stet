@@ -5,12 +5,16 @@ part proofs/rounding
 import ./doubles {
   Significand, fraction_bits, magnitude_in, max_position, sign_bit, significand_bits,
 }
-import ./limbs { Limbs, Row, is_settled, limb_bits, lower_is_small, top, value_below, weight }
+import ./limbs { PlainLimbs, is_settled, limb_bits, lower_is_small, value_below, weight }
 import ./window { Base, Subtotal }
+
+const top = limbs.plain_top
+
+type Row = limbs.Row<top>
 
 // Returns the nearest double, or of two that are equally near, the one whose significand is even.
 // As in IEEE 754, a number that rounds to 2^1024 or more becomes an infinity. Zero becomes +0.
-pub fn nearest_double(exact: Limbs) -> F64 {
+pub fn nearest_double(exact: PlainLimbs) -> F64 {
   claim rounds_to(exact.value(), result.bits())
 
   var units = copy exact

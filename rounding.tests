@@ -1,11 +1,13 @@
 import big { Integer }
-import ./limbs { Addend, Shift }
+import ./limbs { Addend }
 import ./model
 import ./window { Base }
 
+type Shift = limbs.Shift<top>
+
 // Rounds the sum of each addend * 2^shift, and checks the answer against the model's.
 fn checked(terms: [(Addend, Shift)]) -> F64 {
-  var units = Limbs.zero(), exact = Integer.from_int(0)
+  var units = PlainLimbs.zero(), exact = Integer.from_int(0)
   for (addend, shift) in terms {
     units.add(addend, shift)
     exact = exact.add(Integer.from_int(addend).shl(shift))

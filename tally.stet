@@ -6,7 +6,7 @@ import ./bins { Bins }
 import ./doubles { units_in_all, units_in_finite }
 import ./held { Held, held_between, held_in_strips, listed }
 import ./kind { Kind, kind_of, kind_of_all, kind_of_negation, kind_of_sum }
-import ./limbs { Limbs }
+import ./limbs { PlainLimbs }
 import ./rounding
 import ./window { Base, max_block }
 
@@ -29,7 +29,7 @@ const computed_block = computed_strips * computed_piece
 
 pub type Tally {
   // The sum of the finite values.
-  pub readonly units: Limbs,
+  pub readonly units: PlainLimbs,
   pub readonly kind: Kind,
   // Until something has been added, a total needn't look at the limbs.
   pub readonly is_used: Bool = false,
@@ -43,7 +43,7 @@ pub spec fn Tally.held(self) -> Held { Held { units: @units.value(), kind: @kind
 pub inline fn Tally.new() -> Tally {
   claim result.units.value() == 0 and result.kind == :finite
 
-  Tally { units: Limbs.zero(), kind: :finite }
+  Tally { units: PlainLimbs.zero(), kind: :finite }
 }
 
 pub fn Tally.add(edit self, value: F64) {

@@ -9,7 +9,7 @@ proof fn next_weight(at: Int) {
   shift_of_sum(limb_bits * at, limb_bits)
 }
 
-proof fn one_limb_changes(before: Row, after: Row, at: Int, end: Int) {
+proof fn one_limb_changes<top>(before: Row<top>, after: Row<top>, at: Int, end: Int) {
   require 0 <= at <= top, 0 <= end <= top + 1
   require every other in 0..top + 1 { other == at or after[other] == before[other] }
   claim value_below(after, end)
@@ -18,7 +18,7 @@ proof fn one_limb_changes(before: Row, after: Row, at: Int, end: Int) {
   if end > 0 { one_limb_changes(before, after, at, end - 1) }
 }
 
-proof fn rows_add_up(a: Row, b: Row, total: Row, end: Int) {
+proof fn rows_add_up<top>(a: Row<top>, b: Row<top>, total: Row<top>, end: Int) {
   require 0 <= end <= top + 1
   require every at in 0..top + 1 { total[at] == a[at] + b[at] }
   claim value_below(total, end) == value_below(a, end) + value_below(b, end)
@@ -26,7 +26,7 @@ proof fn rows_add_up(a: Row, b: Row, total: Row, end: Int) {
   if end > 0 { rows_add_up(a, b, total, end - 1) }
 }
 
-proof fn rows_are_opposite(a: Row, b: Row, end: Int) {
+proof fn rows_are_opposite<top>(a: Row<top>, b: Row<top>, end: Int) {
   require 0 <= end <= top + 1
   require every at in 0..top + 1 { b[at] == -a[at] }
   claim value_below(b, end) == -value_below(a, end)
@@ -53,7 +53,7 @@ proof fn carry_keeps_value(limb: Int, carry: Int, at: Int) {
   next_weight(at)
 }
 
-pub proof fn lower_is_small(digits: Row, at: Int) {
+pub proof fn lower_is_small<top>(digits: Row<top>, at: Int) {
   require is_settled(digits), 0 <= at <= top
   claim 0 <= value_below(digits, at) < weight(at)
   claim (value_below(digits, at) == 0) == every k in 0..at { digits[k] == 0 }
