@@ -7,6 +7,9 @@ pub const fraction_bits = 52
 pub const significand_bits = fraction_bits + 1
 pub const sign_bit: u64 = 1 << 63
 
+// The number 1 is 2^1074 units.
+pub const units_shift = 1074
+
 // The position of the largest finite doubles.
 pub const max_position = 2045
 

@@ -30,3 +30,9 @@ pub fn rounded(units: Integer) -> F64 {
   if units.is_zero() { return 0.0 }
   units.divide_to_float(Integer.from_int(1).shl(1074)) else (F64(units.sign()) * F64.infinity())
 }
+
+// Rounds a quotient of whole numbers, as IEEE 754 divides. A zero among them is +0.
+pub fn divided(dividend: Integer, divisor: Integer) -> F64 {
+  if dividend.is_zero() or divisor.is_zero() { return F64(dividend.sign()) / F64(divisor.sign()) }
+  dividend.divide_to_float(divisor) else (F64(dividend.sign() * divisor.sign()) * F64.infinity())
+}
