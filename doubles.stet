@@ -32,6 +32,11 @@ pub fn significand_of(value: F64) -> Significand {
   min(bits & ~sign_bit, (bits & (implicit_bit - 1)) | implicit_bit)
 }
 
+pub fn signed_significand_of(value: F64) -> Int {
+  significand = Int(significand_of(value))
+  if is_negative(head_of(value)) { -significand } else { significand }
+}
+
 pub fn is_negative(head: Head) -> Bool { head > non_finite_exponent }
 
 pub fn is_finite(head: Head) -> Bool { (head & non_finite_exponent) != non_finite_exponent }

@@ -16,6 +16,15 @@ pub spec fn Held.of_all(values: [F64]) -> Held {
   Held { units: values.sum(value => units_in_finite(value)), kind: kind_by_the_rule(values) }
 }
 
+// The true product, whose units are fine ones (see products.stet).
+pub spec fn Held.of_product(a: F64, b: F64) -> Held {
+  Held { units: units_in_finite(a) * units_in_finite(b), kind: kind.product_by_the_rule(a, b) }
+}
+
+pub spec fn Held.in_fine_units(self) -> Held {
+  Held { units: @units * (1 << doubles.units_shift), kind: @kind }
+}
+
 pub spec fn Held.plus(self, other: Held) -> Held {
   Held { units: @units + other.units, kind: kind_of_sum(@kind, other.kind) }
 }

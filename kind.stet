@@ -1,5 +1,7 @@
 // The rule for infinities and NaN, which limbs can't hold.
 
+import ./doubles
+
 // What a value or a sum is. A sum of finite values is `finite`, even if it will round to infinity.
 pub type Kind = finite | plus_infinity | minus_infinity | nan
 
@@ -11,6 +13,26 @@ pub fn kind_of(value: F64) -> Kind {
   if value.is_finite() { return :finite }
   if value.is_nan() { return :nan }
   if value > 0.0 { :plus_infinity } else { :minus_infinity }
+}
+
+// Returns the infinity or the NaN that's of this kind.
+pub fn value_of(kind: Kind) -> F64 {
+  require kind != :finite
+
+  if kind == :nan { return F64.nan() }
+  if kind == :plus_infinity { F64.infinity() } else { -F64.infinity() }
+}
+
+// A product of finite factors is `finite`, even if it's too large for a double.
+pub fn kind_of_product(a: F64, b: F64) -> Kind {
+  claim result == product_by_the_rule(a, b)
+
+  if a.is_finite() and b.is_finite() { return :finite }
+  if a.is_nan() or b.is_nan() or min(doubles.significand_of(a), doubles.significand_of(b)) == 0 {
+    return :nan
+  }
+
+  if (a.bits() ^ b.bits()) < doubles.sign_bit { :plus_infinity } else { :minus_infinity }
 }
 
 pub table kind_of_sum(a: Kind, b: Kind) -> Kind {
@@ -42,6 +64,14 @@ pub spec fn kind_by_the_rule(values: [F64]) -> Kind {
   has_minus = values.any(value => value == -F64.infinity())
   if values.any(value => value.is_nan()) or (has_plus and has_minus) { return :nan }
   if has_plus { :plus_infinity } else if has_minus { :minus_infinity } else { :finite }
+}
+
+// The rule for a product, as README.md states it. This calls nothing above either.
+pub spec fn product_by_the_rule(a: F64, b: F64) -> Kind {
+  if a.is_nan() or b.is_nan() { return :nan }
+  if a.abs() != F64.infinity() and b.abs() != F64.infinity() { return :finite }
+  if a == 0.0 or b == 0.0 { return :nan }
+  if (a < 0.0) == (b < 0.0) { :plus_infinity } else { :minus_infinity }
 }
 
 // Adding values one at a time follows the rule.

@@ -12,6 +12,24 @@ pub fn sum(values: [F64]) -> F64 {
   rounded(units_in_all(values))
 }
 
+pub fn sum_of_products(pairs: [(F64, F64)]) -> F64 {
+  odd = odd_products(pairs)
+  if not odd.is_empty() { return sum(odd) }
+  divided(fine_units_in_all(pairs), Integer.from_int(1).shl(2148))
+}
+
+// Returns the processor's product of each pair that has a factor which isn't finite.
+fn odd_products(pairs: [(F64, F64)]) -> List<F64> {
+  pairs.filter(((a, b)) => not a.is_finite() or not b.is_finite()).map(((a, b)) => a * b)
+}
+
+// Returns the sum of finite products, times 2^2148.
+pub fn fine_units_in_all(pairs: [(F64, F64)]) -> Integer {
+  var total = Integer.from_int(0)
+  for (a, b) in pairs { total = total.add(units_in(a).mul(units_in(b))) }
+  total
+}
+
 pub fn units_in_all(values: [F64]) -> Integer {
   var total = Integer.from_int(0)
   for value in values { total = total.add(units_in(value)) }

@@ -13,7 +13,7 @@ const infinity_bits = 0x7ff << fraction_bits
 const guess_error = 8
 
 type Row = limbs.Row<top>
-type Bits = Int where 0 <= it <= infinity_bits
+pub type Bits = Int where 0 <= it <= infinity_bits
 
 // A number as a sign and a row of digits, which are all zero from `size` up.
 pub type Digits {

@@ -34,13 +34,20 @@ pub fn values(mix: Mix, count: Size, seed: Int) -> List<F64> {
 
   // All but a few subnormals cancel, so a bit that's lost anywhere shows in the total.
   if mix is :cancelling {
-    pairs = max(count - 3, 0) / 2
-    for i in 0..pairs { made[pairs + i] = -made[i] }
-    for i in 2 * pairs..count { made[i] = with_exponent(edit rng, 0, 0) }
+    half = max(count - 3, 0) / 2
+    for i in 0..half { made[half + i] = -made[i] }
+    for i in 2 * half..count { made[i] = with_exponent(edit rng, 0, 0) }
     rng.shuffle(edit made)
   }
 
   made
+}
+
+// Returns pairs of factors. Where the values would cancel, so do the products.
+pub fn pairs(mix: Mix, count: Size, seed: Int) -> List<(F64, F64)> {
+  left = values(mix, count, seed)
+  right = if mix is :cancelling { left.map(a => a.abs()) } else { values(mix, count, ~seed) }
+  List.filled_by(count, at => (left[at], right[at]))
 }
 
 // Returns a double of either sign, whose biased exponent is from low to high.

@@ -60,11 +60,7 @@ pub fn Tally.add(edit self, value: F64) {
     return
   }
 
-  significand = Int(doubles.significand_of(value))
-  @units.add(
-    if doubles.is_negative(head) { -significand } else { significand },
-    doubles.position_of(head),
-  )
+  @units.add(doubles.signed_significand_of(value), doubles.position_of(head))
 }
 
 pub fn Tally.add_all(edit self, values: [F64]) {
@@ -337,12 +333,7 @@ pub fn Tally.total(self) -> F64 {
   claim never allocates
   claim never panics except [limbs.out_of_range]
 
-  match @kind {
-    :finite => rounding.nearest_double(@units)
-    :plus_infinity => F64.infinity()
-    :minus_infinity => -F64.infinity()
-    :nan => F64.nan()
-  }
+  if @kind == :finite { rounding.nearest_double(@units) } else { kind.value_of(@kind) }
 }
 
 // Returns the total of just this block. If it fits a window, that needs no row of limbs.

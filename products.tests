@@ -1,0 +1,102 @@
+import big { Integer }
+import ./model
+import ./samples { Mix }
+
+type Pair = (F64, F64)
+
+const infinity = F64.infinity()
+const largest = F64.max_value()
+const t = 5e-324
+
+fn two_to(power: Int) -> F64 { 1.0.ldexp(power) }
+
+fn products_of(pairs: [Pair]) -> WideAccumulator {
+  var accumulator = WideAccumulator.new()
+  for (a, b) in pairs { accumulator.add_product(a, b) }
+  accumulator
+}
+
+// This compares every bit that's held, and not just the 53 that a total shows.
+fn holds_products_of(accumulator: WideAccumulator, pairs: [Pair]) -> Bool {
+  var exact = Integer.from_int(0)
+  for at, limb in accumulator.fine_units.row {
+    exact = exact.add(Integer.from_int(limb).shl(32 * at))
+  }
+
+  accumulator.kind == :finite and exact == model.fine_units_in_all(pairs)
+}
+
+fn expect_total(pairs: [Pair], expected: F64) {
+  expect products_of(pairs).total().bits() == expected.bits()
+}
+
+test "a product isn't rounded" {
+  var budget = products_of([(1.0 + two_to(-52), 1.0 - two_to(-52))])
+  budget.add(-1.0)
+  expect budget.total() == -two_to(-104)
+  expect_total([(1.0 + two_to(-52), 1.0 - two_to(-52)), (-1.0, 1.0)], -two_to(-104))
+}
+
+test "products far above the largest double are kept whole" {
+  expect_total([(1e200, 1e200), (-1e200, 1e200), (3.0, 0.5)], 1.5)
+  expect_total([(1e200, 1e200)], infinity)
+  expect_total([(largest, largest), (t, 1.0), (largest, -largest)], t)
+}
+
+test "so are products far below the smallest, and a zero total keeps their sign" {
+  expect_total([(t, 0.5)], 0.0)
+  expect_total([(t, 0.5), (t, t)], t)
+  expect_total([(-t, t)], -0.0)
+  expect_total([(-0.0, 5.0)], 0.0)
+  expect_total([(-t, t), (t, t)], 0.0)
+  expect_total([], 0.0)
+}
+
+test "products follow the rule for infinities and NaN" {
+  expect_total([(0.0, infinity)], F64.nan())
+  expect_total([(-2.0, infinity), (1e200, 1e200)], -infinity)
+  expect_total([(t, infinity), (-infinity, -infinity)], infinity)
+  expect_total([(t, infinity), (infinity, -t)], F64.nan())
+}
+
+const odd_factors = [0.0, -0.0, t, -t, 1.5, largest, -largest, infinity, -infinity, F64.nan()]
+
+fn odd_pairs() -> List<Pair> { odd_factors.flat_map(a => odd_factors.map(b => (a, b))) }
+
+test "any two odd products agree with the model" {
+  first = each(odd_pairs())
+  for second in odd_pairs() {
+    expect products_of([first, second]).total().bits()
+      == model.sum_of_products([first, second]).bits()
+  }
+}
+
+// The processor also rounds a product and a value once. Only its exact zeros can be negative.
+test "a product and a value total what a fused multiply-add gives" (mix: Mix, seed: Int) {
+  for (a, b) in samples.pairs(mix, 40, seed) {
+    for value in [0.0, a, -(a * b).clamp(-largest, largest)] {
+      var budget = products_of([(a, b)])
+      budget.add(value)
+      expect budget.total() == a.mul_add(b, value)
+    }
+  }
+}
+
+test "any pairs agree with the model" (pairs: List<Pair>) {
+  expect_total(pairs, model.sum_of_products(pairs))
+}
+
+test "a long run of products loses no bit" {
+  pairs = samples.pairs(each(Mix.all), 3000, 1)
+  expect holds_products_of(products_of(pairs), pairs)
+  expect_total(pairs, model.sum_of_products(pairs))
+}
+
+test "products go into the right place, at every position" {
+  sign = each(1.0, -1.0)
+  all_ones = 2.0.nextafter(0.0)
+  for power in -2148..=2046 {
+    pair = ((sign * all_ones).ldexp(power / 2), all_ones.ldexp(power - power / 2))
+    expect holds_products_of(products_of([pair]), [pair])
+  }
+}
