@@ -26,5 +26,6 @@ None.
 11. A program that uses no products, signs or quotients pays nothing for them.
 
 ## Other rules
-- A row of limbs has a fixed size, with room for 2^75 times the largest double. Only merging a sum
-  with its own copy over and over can pass that, and then it panics, and never wraps.
+- A row of limbs has a fixed size, with room for 2^75 times the largest double, or in a
+  WideAccumulator, 2^89 times the largest product. Only merging a sum with its own copy over and
+  over can pass that, and then it panics, and never wraps.

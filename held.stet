@@ -25,6 +25,10 @@ pub spec fn Held.in_fine_units(self) -> Held {
   Held { units: @units * (1 << doubles.units_shift), kind: @kind }
 }
 
+pub spec fn Held.negated(self) -> Held {
+  Held { units: -@units, kind: kind.kind_of_negation(@kind) }
+}
+
 pub spec fn Held.plus(self, other: Held) -> Held {
   Held { units: @units + other.units, kind: kind_of_sum(@kind, other.kind) }
 }

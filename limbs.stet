@@ -105,6 +105,18 @@ pub fn Limbs.negate(edit self) {
   proof rows_are_opposite(old @row, @row, top + 1)
 }
 
+// Returns the same sum in a wide row, whose steps are 2^1074 times as fine.
+pub fn widened(plain: PlainLimbs) -> WideLimbs {
+  claim result.value() == plain.value() * (1 << doubles.units_shift)
+
+  var wide = WideLimbs.zero()
+  for at, limb in plain.row {
+    if limb != 0 { wide.add_wide(limb, at * limb_bits + doubles.units_shift) }
+  }
+
+  wide
+}
+
 // Passes every carry up. Then each limb below the top is a digit in base 2^32, and the top one has
 // the number's sign.
 pub fn Limbs.settle(edit self) {

@@ -115,3 +115,10 @@ test "wide limbs have room for 2^89 of the largest product, and beyond that they
   sim.allow_panics(1)
   expect tasks.isolated(() => after(limbs, :merge_saved, limbs)) fails tasks.StopReport { .. }
 }
+
+test "widening loses nothing, from a row with carries waiting or a full top limb" {
+  addend = each(max_addend, -max_addend)
+  for plain in [repeated<plain_top>(addend, 31, max_pending), largest_double_doubled(addend, 75)] {
+    expect widened(plain).integer() == plain.integer().shl(1074)
+  }
+}

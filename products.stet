@@ -16,6 +16,29 @@ pub type WideAccumulator {
 
 spec fn WideAccumulator.held(self) -> Held { Held { units: @fine_units.value(), kind: @kind } }
 
+// Either kind of accumulator. A wide one can hold all that either does.
+trait ExactSum {
+  spec fine_held(self) -> Held
+  widened(self) -> WideAccumulator
+}
+
+pub WideAccumulator is ExactSum {
+  spec fn fine_held(self) -> Held { @held() }
+
+  fn widened(self) -> WideAccumulator { self }
+}
+
+pub Accumulator is ExactSum {
+  spec fn fine_held(self) -> Held { @held().in_fine_units() }
+
+  fn widened(self) -> WideAccumulator {
+    claim result.held() == @held().in_fine_units()
+
+    whole = @whole()
+    WideAccumulator { fine_units: limbs.widened(whole.units), kind: whole.kind }
+  }
+}
+
 pub inline fn WideAccumulator.new() -> WideAccumulator {
   claim result.held() == Held.nothing()
 
@@ -51,6 +74,45 @@ pub fn WideAccumulator.add(edit self, value: F64) {
   claim terminates
 
   @add_product(value, 1.0)
+}
+
+// Adds each value, on this thread. For a long list, it's faster than calling `add` for each.
+pub fn WideAccumulator.add_all(edit self, values: [F64]) {
+  claim @held() == (old self).held().plus(Held.of_all(values).in_fine_units())
+  claim never allocates
+  claim never panics except [limbs.out_of_range]
+  claim terminates
+
+  if values.size < batch_size {
+    for value in values { @add(value) }
+  } else {
+    @merge(Accumulator { tally: tally_of(values) })
+  }
+}
+
+// Adds all that an Accumulator or a WideAccumulator holds, with no rounding.
+pub fn WideAccumulator.merge<Sum: ExactSum>(edit self, other: Sum) {
+  claim @held() == (old self).held().plus(other.fine_held())
+  claim never allocates
+  claim never panics except [limbs.out_of_range]
+  claim terminates
+
+  wide = other.widened()
+  @fine_units.merge(wide.fine_units)
+  @kind = kind_of_sum(@kind, wide.kind)
+}
+
+// Takes away all that an Accumulator or a WideAccumulator holds, with no rounding.
+pub fn WideAccumulator.subtract<Sum: ExactSum>(edit self, other: Sum) {
+  claim @held() == (old self).held().plus(other.fine_held().negated())
+  claim never allocates
+  claim never panics except [limbs.out_of_range]
+  claim terminates
+
+  var negated = other.widened()
+  negated.fine_units.negate()
+  negated.kind = kind_of_negation(negated.kind)
+  @merge(negated)
 }
 
 // Returns the sum so far, rounded as `Accumulator.total` describes. A sum that isn't zero, but is
