@@ -5,14 +5,14 @@ pub module
 
 must only panic explicitly
 
-part products, proofs/exact_sum
+part products, means, proofs/exact_sum
 
 import parallel
 import ./doubles { units_in_finite, units_shift }
 import ./held { Held, listed }
 import ./kind { Kind, kind_of, kind_of_negation, kind_of_sum }
 import ./limbs { WideLimbs }
-import ./quotient { Digits, is_nearest_ratio }
+import ./quotient { Digits, infinity_bits, is_nearest_ratio }
 import ./tally { Tally, is_total_of }
 import ./window { max_block }
 

@@ -18,6 +18,20 @@ pub fn sum_of_products(pairs: [(F64, F64)]) -> F64 {
   divided(fine_units_in_all(pairs), Integer.from_int(1).shl(2148))
 }
 
+pub fn quotient(above: [(F64, F64)], below: [(F64, F64)]) -> F64 {
+  if odd_products(above + below).is_empty() {
+    return divided(fine_units_in_all(above), fine_units_in_all(below))
+  }
+
+  stand_in(above) / stand_in(below)
+}
+
+// Returns a sum's infinity or NaN if it has one, and otherwise -1, +0 or 1.
+pub fn stand_in(pairs: [(F64, F64)]) -> F64 {
+  odd = odd_products(pairs)
+  if odd.is_empty() { F64(fine_units_in_all(pairs).sign()) } else { sum(odd) }
+}
+
 // Returns the processor's product of each pair that has a factor which isn't finite.
 fn odd_products(pairs: [(F64, F64)]) -> List<F64> {
   pairs.filter(((a, b)) => not a.is_finite() or not b.is_finite()).map(((a, b)) => a * b)

@@ -7,7 +7,7 @@ import ./doubles { fraction_bits, magnitude_in, sign_bit, units_shift }
 import ./limbs { WideLimbs, is_settled, limb_bits, value_below, weight }
 
 const top = limbs.wide_top
-const infinity_bits = 0x7ff << fraction_bits
+pub const infinity_bits = 0x7ff << fraction_bits
 
 // How many doubles a guess can be from the answer. A worse one would only make the search longer.
 const guess_error = 8
