@@ -26,6 +26,7 @@ None.
 11. A program that uses no products, signs or quotients pays nothing for them.
 
 ## Other rules
+- A call that's refused for its lists' lengths adds nothing.
 - A row of limbs has a fixed size, with room for 2^75 times the largest double, or in a
   WideAccumulator, 2^89 times the largest product. Only merging a sum with its own copy over and
   over can pass that, and then it panics, and never wraps.

@@ -9,7 +9,7 @@ part products, means, proofs/exact_sum
 
 import parallel
 import ./doubles { units_in_finite, units_shift }
-import ./held { Held, listed }
+import ./held { Held, listed, listed_pairs, paired }
 import ./kind { Kind, kind_of, kind_of_negation, kind_of_sum }
 import ./limbs { WideLimbs }
 import ./quotient { Digits, infinity_bits, is_nearest_ratio }

@@ -21,6 +21,13 @@ pub spec fn Held.of_product(a: F64, b: F64) -> Held {
   Held { units: units_in_finite(a) * units_in_finite(b), kind: kind.product_by_the_rule(a, b) }
 }
 
+pub spec fn Held.of_products(pairs: [(F64, F64)]) -> Held {
+  Held {
+    units: pairs.sum(pair => units_in_finite(pair.0) * units_in_finite(pair.1)),
+    kind: kind.products_by_the_rule(pairs),
+  }
+}
+
 pub spec fn Held.in_fine_units(self) -> Held {
   Held { units: @units * (1 << doubles.units_shift), kind: @kind }
 }
@@ -43,9 +50,30 @@ pub spec fn listed(start: Int, end: Int, value_at: pure fn(Size) -> F64) -> [F64
   range_list(start, end).map(at => tried(value_at, at) else 0.0)
 }
 
+// The same, for a function that gives pairs.
+pub spec fn listed_pairs(
+  start: Int,
+  end: Int,
+  pair_at: pure fn(Size) -> (F64, F64),
+) -> [(F64, F64)] {
+  require 0 <= start <= end <= 1 << 56
+  claim result.size == end - start
+  claim every at in 0..end - start {
+    identical(result[at], tried(pair_at, start + at) else (0.0, 0.0))
+  }
+
+  range_list(start, end).map(at => tried(pair_at, at) else (0.0, 0.0))
+}
+
+pub spec fn paired(left: [F64], right: [F64]) -> [(F64, F64)] {
+  require left.size == right.size
+
+  range_list(0, left.size).map(at => (left[at], right[at]))
+}
+
 // Without this, the prover would want a caller's function to be safe at every index, even past the
 // end of its list. To a proof, this is none if the call panics.
-fn tried(value_at: pure fn(Size) -> F64, at: Size) -> F64? { value_at(at) }
+fn tried<T: Plain>(value_at: pure fn(Size) -> T, at: Size) -> T? { value_at(at) }
 
 // What the values from `start` to `end` hold.
 pub spec fn held_between(values: [F64], start: Int, end: Int) -> Held {

@@ -74,6 +74,14 @@ pub spec fn product_by_the_rule(a: F64, b: F64) -> Kind {
   if (a < 0.0) == (b < 0.0) { :plus_infinity } else { :minus_infinity }
 }
 
+pub spec fn products_by_the_rule(pairs: [(F64, F64)]) -> Kind {
+  has_plus = pairs.any(pair => product_by_the_rule(pair.0, pair.1) == :plus_infinity)
+  has_minus = pairs.any(pair => product_by_the_rule(pair.0, pair.1) == :minus_infinity)
+  has_nan = pairs.any(pair => product_by_the_rule(pair.0, pair.1) == :nan)
+  if has_nan or (has_plus and has_minus) { return :nan }
+  if has_plus { :plus_infinity } else if has_minus { :minus_infinity } else { :finite }
+}
+
 // Adding values one at a time follows the rule.
 pub proof fn adding_follows_the_rule(values: [F64], count: Int) {
   require 0 <= count <= values.size

@@ -6,6 +6,76 @@
 
 part of exact_sum
 
+// Two lists that were to be multiplied pair by pair had these lengths.
+pub data UnequalLengths { left: Size, right: Size }
+
+UnequalLengths is Shown {
+  fn text(self) -> LogLine {
+    "can't pair a list of {@left} values with a list of {@right}"
+  }
+}
+
+// Whether a total is the true sum of the pairs' products, rounded as `WideAccumulator.total`
+// describes. It's to `accumulate_products_by` what `is_sum_of` is to `accumulate_by`.
+pub spec fn is_sum_of_products(total: F64, pairs: [(F64, F64)]) -> Bool {
+  is_wide_total_of(total, Held.of_products(pairs))
+}
+
+// Returns the exact sum of each `left[i]` times `right[i]`, rounded once. It uses all cores.
+pub fn sum_products(left: [F64], right: [F64]) -> F64 fails UnequalLengths {
+  claim fails == (left.size != right.size)
+  claim if succeeds { is_sum_of_products(result, paired(left, right)) }
+
+  accumulate_products(left, right).total()
+}
+
+// Adds each `left[i]` times `right[i]` on all cores, and leaves the sum unrounded.
+pub fn accumulate_products(left: [F64], right: [F64]) -> WideAccumulator fails UnequalLengths {
+  claim fails == (left.size != right.size)
+  claim if succeeds { result.held() == Held.of_products(paired(left, right)) }
+
+  if left.size != right.size { fail UnequalLengths { left: left.size, right: right.size } }
+  accumulate_products_by(left.size, at => (left[at], right[at]))
+}
+
+// Adds the product of `pair_at(i)` for each i in `0..count`, on all cores, without making a list.
+pub fn accumulate_products_by(
+  count: Size,
+  pair_at: pure fn(Size) -> (F64, F64),
+) -> WideAccumulator {
+  claim result.held() == Held.of_products(listed_pairs(0, count, pair_at))
+
+  shares = shares_for(count)
+  if shares == 1 { return products_by(0, count, pair_at) }
+
+  size = count.ceil_div(shares)
+  filled = parallel.filled_by(shares, share => {
+    products_by(start_of(share, size, count), start_of(share + 1, size, count), pair_at)
+  })
+
+  var whole = WideAccumulator.new()
+  for own in filled { whole.merge(own) }
+  whole
+}
+
+// A caller's function may allocate, so the claim that this doesn't is in proved.stet.
+internal fn products_by(
+  start: Size,
+  end: Size,
+  pair_at: pure fn(Size) -> (F64, F64),
+) -> WideAccumulator {
+  require start <= end
+  claim result.held() == Held.of_products(listed_pairs(start, end, pair_at))
+
+  var own = WideAccumulator.new()
+  for at in start..end {
+    (a, b) = pair_at(at)
+    own.add_product(a, b)
+  }
+
+  own
+}
+
 // The exact sum of any products and values. It's a plain value of about 1.1 KB, with nothing on the
 // heap.
 pub type WideAccumulator {
@@ -65,6 +135,23 @@ pub inline fn WideAccumulator.add_product(edit self, a: F64, b: F64) {
     i128(doubles.signed_significand_of(a)) * doubles.signed_significand_of(b),
     doubles.position_of(head_a) + doubles.position_of(head_b),
   )
+}
+
+// Adds each `left[i]` times `right[i]`, on this thread. If it fails, it adds nothing.
+pub fn WideAccumulator.add_products(edit self, left: [F64], right: [F64]) fails UnequalLengths {
+  claim fails == (left.size != right.size)
+  claim if succeeds {
+    @held() == (old self).held().plus(Held.of_products(paired(left, right)))
+  } else {
+    identical(self, old self)
+  }
+
+  claim never allocates
+  claim never panics except [limbs.out_of_range]
+  claim terminates
+
+  if left.size != right.size { fail UnequalLengths { left: left.size, right: right.size } }
+  for at in 0..left.size { @add_product(left[at], right[at]) }
 }
 
 pub fn WideAccumulator.add(edit self, value: F64) {

@@ -28,8 +28,27 @@ fn holds_products_of(accumulator: WideAccumulator, pairs: [Pair]) -> Bool {
   accumulator.kind == :finite and exact == model.fine_units_in_all(pairs)
 }
 
+fn factors_of(pairs: [Pair]) -> (List<F64>, List<F64>) {
+  (pairs.map(pair => pair.0), pairs.map(pair => pair.1))
+}
+
+// Returns the sum of the products, by each way of adding them.
+fn every_way(pairs: [Pair]) -> List<WideAccumulator> {
+  (left, right) = factors_of(pairs)
+  var by_lists = WideAccumulator.new()
+  by_lists.add_products(left, right)
+  [
+    products_of(pairs),
+    by_lists,
+    accumulate_products(right, left),
+    accumulate_products_by(pairs.size, at => pairs[pairs.size - 1 - at]),
+  ]
+}
+
 fn expect_total(pairs: [Pair], expected: F64) {
-  expect products_of(pairs).total().bits() == expected.bits()
+  (left, right) = factors_of(pairs)
+  expect sum_products(left, right).bits() == expected.bits()
+  for way in every_way(pairs) { expect way.total().bits() == expected.bits() }
 }
 
 test "a product isn't rounded" {
@@ -90,7 +109,7 @@ test "any pairs agree with the model" (pairs: List<Pair>) {
 
 test "a long run of products loses no bit" {
   pairs = samples.pairs(each(Mix.all), 3000, 1)
-  expect holds_products_of(products_of(pairs), pairs)
+  for way in every_way(pairs) { expect holds_products_of(way, pairs) }
   expect_total(pairs, model.sum_of_products(pairs))
 }
 
@@ -174,4 +193,57 @@ test "there's room for 2^89 of the largest product, and beyond that it panics" {
 
   sim.allow_panics(1)
   expect tasks.isolated(() => largest_product_doubled(sign, 90)) fails tasks.StopReport { .. }
+}
+
+test "lists of different lengths are refused, and nothing is added" {
+  (three, two) = ([1.0, 2.0, 3.0], [4.0, 5.0])
+  expect sum_products(three, two) fails UnequalLengths { left: 3, right: 2 }
+  expect accumulate_products(two, three) fails UnequalLengths { left: 2, right: 3 }
+  expect accumulate_products([], two) fails UnequalLengths { left: 0, right: 2 }
+
+  var budget = products_of([(t, t)])
+  expect budget.add_products(three, two) fails UnequalLengths { left: 3, right: 2 }
+  expect budget.add_products(two, three) fails UnequalLengths { left: 2, right: 3 }
+  expect holds_products_of(budget, [(t, t)])
+}
+
+expect "{UnequalLengths { left: 3, right: 2 }}" == "can't pair a list of 3 values with a list of 2"
+
+// Each product is 2^80 - i^2, which no double can hold.
+test "pairs that are shared among threads are each added once" {
+  count = each(2 * min_share - 1, 2 * min_share, 3 * min_share + 2)
+  left = List.filled_by(count, at => F64((1 << 40) + at))
+  right = List.filled_by(count, at => F64((1 << 40) - at))
+  var budget = accumulate_products(left, right)
+  budget.add_product(-F64(count), two_to(80))
+  squares = (count - 1) * count * (2 * count - 1) / 6
+  expect budget.total() == -F64(squares)
+  budget.add_all([F64(squares - squares % 1024), F64(squares % 1024)])
+  expect budget.sign() == :zero
+}
+
+test "infinite products in different shares meet" {
+  var left = List.filled(2 * min_share + 1, 0.5)
+  right = List.filled(left.size, -2.0)
+  expect sum_products(left, right) == -F64(left.size)
+  left[0] = infinity
+  expect sum_products(left, right) == -infinity
+  left[2 * min_share] = -infinity
+  expect sum_products(left, right).is_nan()
+}
+
+fn allocated_for(count: Size) -> Int {
+  values = samples.values(:any_finite, count, 9)
+  sim.bytes_allocated(() => { _ = sum_products(values, values) })
+}
+
+test "products that stay on one thread allocate nothing" {
+  expect allocated_for(each(1, 2 * min_share - 1)) == 0
+}
+
+// A share's sum is twice the size of a plain one's.
+test "products that are shared among threads allocate a few kilobytes, and nothing for each pair" {
+  allocated = allocated_for(2 * min_share)
+  expect allocated <= 2 * 4096
+  expect allocated_for(3 * min_share - 1) == allocated
 }
