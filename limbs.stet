@@ -78,6 +78,16 @@ pub inline fn Limbs.add_wide(edit self, wide: i128, shift: Shift<top>) {
   @add(high, shift + 2 * limb_bits)
 }
 
+// Adds product * 2^shift. A product of two addends needs only two pieces.
+pub inline fn Limbs.add_product(edit self, a: Addend, b: Addend, shift: Shift<top>) {
+  require shift < (top - 3) * limb_bits
+  claim @value() == (old self).value() + a * b * (1 << shift)
+
+  product = i128(a) * b
+  @add(Int(product & ((1 << 53) - 1)), shift)
+  @add(Int(product >> 53), shift + 53)
+}
+
 // Cuts addend * 2^offset into its lowest digit and the rest.
 inline fn split(addend: Addend, offset: Int) -> (Int, Int) {
   require 0 <= offset < limb_bits

@@ -131,8 +131,9 @@ pub inline fn WideAccumulator.add_product(edit self, a: F64, b: F64) {
     return
   }
 
-  @fine_units.add_wide(
-    i128(doubles.signed_significand_of(a)) * doubles.signed_significand_of(b),
+  @fine_units.add_product(
+    doubles.signed_significand_of(a),
+    doubles.signed_significand_of(b),
     doubles.position_of(head_a) + doubles.position_of(head_b),
   )
 }
