@@ -1,0 +1,60 @@
+// Adds the pairs of doubles on standard input in every way that a caller can, for
+// test/every_product.py. The first factors all come before the second ones.
+
+import exact_sum { WideAccumulator }
+import io
+import parallel
+
+const bands = 5
+
+// Prints a sum's total and sign, its quotients with a plain sum, and the sign of its difference
+// from another. That last is only zero if every bit is the same.
+fn print_held(name: Str, held: WideAccumulator, left: [F64], other: WideAccumulator) {
+  weight = exact_sum.accumulate(left)
+  var difference = copy held
+  difference.subtract(other)
+  quotients = "{held.divided_by(weight).bits()} {weight.divided_by(held).bits()}"
+  Console.print("{name}: {held.total().bits()} {held.sign()} {quotients} {difference.sign()}")
+}
+
+fn on_own_threads(
+  count: Size,
+  add_band: pure fn(edit WideAccumulator, Size, Size),
+) -> WideAccumulator {
+  filled = parallel.filled_by(bands, band => {
+    var own = WideAccumulator.new()
+    add_band(edit own, count * band / bands, count * (band + 1) / bands)
+    own
+  })
+
+  var whole = WideAccumulator.new()
+  for own in filled { whole.merge(own) }
+  whole
+}
+
+fn main() {
+  input = io.read_stdin()
+  values = input.chunks(8).map(bytes => F64.from_bits(bytes.le64(0) else panic("a double is cut")))
+  (left, right) = (values[..values.size / 2], values[values.size / 2..])
+
+  var plain = WideAccumulator.new()
+  for at in reverse 0..left.size { plain.add_product(right[at], left[at]) }
+
+  Console.print("sum_products: {exact_sum.sum_products(left, right).bits()}")
+  print_held("accumulate_products", exact_sum.accumulate_products(left, right), left, plain)
+
+  computed = exact_sum.accumulate_products_by(left.size, at => (left[at], right[at]))
+  print_held("accumulate_products_by", computed, left, plain)
+
+  by_pairs = on_own_threads(left.size, (edit own, start, end) => {
+    for at in start..end { own.add_product(left[at], right[at]) }
+  })
+
+  print_held("add_product", by_pairs, left, plain)
+
+  by_lists = on_own_threads(left.size, (edit own, start, end) => {
+    own.add_products(left[start..end], right[start..end]) catch _ { panic("the lists are as long") }
+  })
+
+  print_held("add_products", by_lists, left, plain)
+}
