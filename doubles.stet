@@ -70,6 +70,18 @@ pub spec fn units_in_all(values: [F64], count: Int) -> Int {
   }
 }
 
+pub proof fn parts_of_a_product(a: F64, b: F64) {
+  require a.is_finite(), b.is_finite()
+  claim units_in_finite(a) * units_in_finite(b)
+    == signed_significand_of(a) * signed_significand_of(b)
+      * (1 << (position_of(head_of(a)) + position_of(head_of(b))))
+
+  prove units_in_finite(a) == signed_significand_of(a) * (1 << position_of(head_of(a)))
+  prove units_in_finite(b) == signed_significand_of(b) * (1 << position_of(head_of(b)))
+
+  shift_of_sum(position_of(head_of(a)), position_of(head_of(b)))
+}
+
 pub proof fn zeros_add_no_units(values: [F64], start: Int, end: Int) {
   require 0 <= start <= end <= values.size, every at in start..end { values[at] == 0.0 }
   claim units_in_all(values, end) == units_in_all(values, start)

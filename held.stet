@@ -94,6 +94,10 @@ pub proof fn lists_join(a: [F64], b: [F64]) {
   claim Held.of_all(a + b) == Held.of_all(a).plus(Held.of_all(b))
 }
 
+pub proof fn pairs_join(a: [(F64, F64)], b: [(F64, F64)]) {
+  claim Held.of_products(a + b) == Held.of_products(a).plus(Held.of_products(b))
+}
+
 // Adding values one at a time gives their sum, and follows the rule for infinities and NaN.
 pub proof fn block_is_a_list(values: [F64], count: Int) {
   require 0 <= count <= values.size

@@ -84,6 +84,7 @@ pub inline fn Limbs.add_product(edit self, a: Addend, b: Addend, shift: Shift<to
   claim @value() == (old self).value() + a * b * (1 << shift)
 
   product = i128(a) * b
+  proof shift_of_sum(shift, 53)
   @add(Int(product & ((1 << 53) - 1)), shift)
   @add(Int(product >> 53), shift + 53)
 }
@@ -121,6 +122,9 @@ pub fn widened(plain: PlainLimbs) -> WideLimbs {
 
   var wide = WideLimbs.zero()
   for at, limb in plain.row {
+    invariant wide.value() == value_below(plain.row, at) * (1 << doubles.units_shift)
+
+    proof shift_of_sum(at * limb_bits, doubles.units_shift)
     if limb != 0 { wide.add_wide(limb, at * limb_bits + doubles.units_shift) }
   }
 

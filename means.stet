@@ -35,7 +35,7 @@ pub fn WideAccumulator.sign(self) -> Sign {
 
 // Does what `WideAccumulator.divided_by` does.
 pub fn Accumulator.divided_by<Sum: ExactSum>(self, divisor: Sum) -> F64 {
-  claim is_quotient_of(result, @fine_held(), divisor.fine_held())
+  claim is_quotient_of(result, @held().in_fine_units(), divisor.widened().held())
   claim never allocates
   claim never panics except [limbs.out_of_range]
   claim terminates
@@ -49,7 +49,7 @@ pub fn Accumulator.divided_by<Sum: ExactSum>(self, divisor: Sum) -> F64 {
 // Signs, division by zero, infinities and NaN follow IEEE 754. A sum that's exactly zero counts as
 // +0, and any other finite sum as finite and exact, even if its total would be infinite or zero.
 pub fn WideAccumulator.divided_by<Sum: ExactSum>(self, divisor: Sum) -> F64 {
-  claim is_quotient_of(result, @held(), divisor.fine_held())
+  claim is_quotient_of(result, @held(), divisor.widened().held())
   claim never allocates
   claim never panics except [limbs.out_of_range]
   claim terminates

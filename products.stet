@@ -43,7 +43,8 @@ pub fn accumulate_products_by(
   count: Size,
   pair_at: pure fn(Size) -> (F64, F64),
 ) -> WideAccumulator {
-  claim result.held() == Held.of_products(listed_pairs(0, count, pair_at))
+  spec pairs = listed_pairs(0, count, pair_at)
+  claim result.held() == Held.of_products(pairs)
 
   shares = shares_for(count)
   if shares == 1 { return products_by(0, count, pair_at) }
@@ -52,6 +53,18 @@ pub fn accumulate_products_by(
   filled = parallel.filled_by(shares, share => {
     products_by(start_of(share, size, count), start_of(share + 1, size, count), pair_at)
   })
+
+  prove every share in 0..shares {
+    own = listed_pairs(start_of(share, size, count), start_of(share + 1, size, count), pair_at)
+    identical(own, share_of(pairs, share, size))
+  }
+
+  proof shares_cover_pairs(filled, shares, size, pairs)
+  merged_products(filled)
+}
+
+fn merged_products(filled: [WideAccumulator]) -> WideAccumulator {
+  claim result.held() == products_in_all(filled, filled.size)
 
   var whole = WideAccumulator.new()
   for own in filled { whole.merge(own) }
@@ -87,20 +100,13 @@ pub type WideAccumulator {
 spec fn WideAccumulator.held(self) -> Held { Held { units: @fine_units.value(), kind: @kind } }
 
 // Either kind of accumulator. A wide one can hold all that either does.
-trait ExactSum {
-  spec fine_held(self) -> Held
-  widened(self) -> WideAccumulator
-}
+trait ExactSum { widened(self) -> WideAccumulator uses nothing }
 
 pub WideAccumulator is ExactSum {
-  spec fn fine_held(self) -> Held { @held() }
-
   fn widened(self) -> WideAccumulator { self }
 }
 
 pub Accumulator is ExactSum {
-  spec fn fine_held(self) -> Held { @held().in_fine_units() }
-
   fn widened(self) -> WideAccumulator {
     claim result.held() == @held().in_fine_units()
 
@@ -131,6 +137,7 @@ pub inline fn WideAccumulator.add_product(edit self, a: F64, b: F64) {
     return
   }
 
+  proof doubles.parts_of_a_product(a, b)
   @fine_units.add_product(
     doubles.signed_significand_of(a),
     doubles.signed_significand_of(b),
@@ -180,7 +187,7 @@ pub fn WideAccumulator.add_all(edit self, values: [F64]) {
 
 // Adds all that an Accumulator or a WideAccumulator holds, with no rounding.
 pub fn WideAccumulator.merge<Sum: ExactSum>(edit self, other: Sum) {
-  claim @held() == (old self).held().plus(other.fine_held())
+  claim @held() == (old self).held().plus(other.widened().held())
   claim never allocates
   claim never panics except [limbs.out_of_range]
   claim terminates
@@ -192,7 +199,7 @@ pub fn WideAccumulator.merge<Sum: ExactSum>(edit self, other: Sum) {
 
 // Takes away all that an Accumulator or a WideAccumulator holds, with no rounding.
 pub fn WideAccumulator.subtract<Sum: ExactSum>(edit self, other: Sum) {
-  claim @held() == (old self).held().plus(other.fine_held().negated())
+  claim @held() == (old self).held().plus(other.widened().held().negated())
   claim never allocates
   claim never panics except [limbs.out_of_range]
   claim terminates
@@ -214,7 +221,10 @@ pub fn WideAccumulator.total(self) -> F64 {
   if @kind != :finite { return kind.value_of(@kind) }
 
   digits = Digits.of(@fine_units)
-  with_sign(quotient.nearest_bits(digits, one), digits.is_negative)
+  bits = quotient.nearest_bits(digits, one)
+  prove one.magnitude() == 1 << (2 * units_shift)
+  proof quotient.units_cancel(digits.magnitude(), 1 << units_shift, bits)
+  with_sign(bits, digits.is_negative)
 }
 
 // A total is the quotient of a sum and this.
@@ -229,6 +239,8 @@ fn digits_of_one() -> Digits {
 }
 
 fn with_sign(bits: quotient.Bits, is_negative: Bool) -> F64 {
+  claim result.bits() == bits + if is_negative { 1 << 63 } else { 0 }
+
   F64.from_bits(u64(bits) | if is_negative { doubles.sign_bit } else { 0 })
 }
 

@@ -3,8 +3,11 @@
 // It does no long division. It searches the doubles for the nearest one, by comparing the dividend
 // with the divisor times a midpoint between two of them. Each comparison is exact.
 
+part proofs/quotient
+
 import ./doubles { fraction_bits, magnitude_in, sign_bit, units_shift }
 import ./limbs { WideLimbs, is_settled, limb_bits, value_below, weight }
+import ./rounding
 
 const top = limbs.wide_top
 pub const infinity_bits = 0x7ff << fraction_bits
@@ -33,12 +36,15 @@ pub fn Digits.of(exact: WideLimbs) -> Digits {
 
   var units = copy exact
   units.settle()
+  proof limbs.top_has_the_sign(units.row)
   is_negative = units.row[top] < 0
   if is_negative {
     units.negate()
     units.settle()
+    proof limbs.top_has_the_sign(units.row)
   }
 
+  proof limbs.lower_is_small(units.row, top)
   highest = units.row.find_last_where(digit => digit != 0) else -1
   Digits { is_negative, size: highest + 1, row: units.row }
 }
@@ -55,12 +61,16 @@ pub fn nearest_bits(dividend: Digits, divisor: Digits) -> Bits {
   var low: Bits = 0, high: Bits = infinity_bits
   guess = guessed_bits(dividend, divisor)
   for bits in [guess - guess_error, guess + guess_error] {
+    invariant is_between(dividend, divisor, low, high)
+
     if low <= bits < high {
       if rounds_above(dividend, divisor, bits) { low = bits + 1 } else { high = bits }
     }
   }
 
   while low < high {
+    invariant is_between(dividend, divisor, low, high)
+
     bits = low + (high - low) / 2
     if rounds_above(dividend, divisor, bits) { low = bits + 1 } else { high = bits }
   }
@@ -82,6 +92,7 @@ fn Digits.leading(self) -> F64 {
 // Whether the quotient rounds to a larger double than the one with these bits.
 fn rounds_above(dividend: Digits, divisor: Digits, bits: Bits) -> Bool {
   require bits < infinity_bits
+  claim result == is_above(dividend, divisor, bits)
 
   // The midpoint to the next double is (2 * significand + 1) * 2^position half units.
   position = max(bits >> fraction_bits, 1) - 1
@@ -90,12 +101,19 @@ fn rounds_above(dividend: Digits, divisor: Digits, bits: Bits) -> Bool {
   // Both sides get the same extra shift, so that the divisor moves by whole limbs.
   extra = (-position).floor_mod(limb_bits)
   shift = units_shift + 1 + extra
-  order = compare(
-    dividend,
-    Scale { factor: 1 << (shift % limb_bits), places: shift / limb_bits },
-    divisor,
-    Scale { factor: 2 * significand + 1, places: (position + extra) / limb_bits },
-  )
+  to_half_units = Scale { factor: 1 << (shift % limb_bits), places: shift / limb_bits }
+  midpoint = Scale { factor: 2 * significand + 1, places: (position + extra) / limb_bits }
+  order = compare(dividend, to_half_units, divisor, midpoint)
+  proof {
+    midpoint_at(position, significand)
+    scale_is_a_shift(dividend, to_half_units, 1, units_shift + 1, extra)
+    scale_is_a_shift(divisor, midpoint, 2 * significand + 1, position, extra)
+    scaling_keeps_order(
+      2 * dividend.magnitude() * (1 << units_shift),
+      midpoint_after(bits) * divisor.magnitude(),
+      1 << extra,
+    )
+  }
 
   order > 0 or (order == 0 and bits % 2 == 1)
 }
@@ -108,14 +126,26 @@ data Scale { factor: Int where 0 < it < 1 << 54, places: Int where 0 <= it <= to
 // It works down from the highest digits, and stops once the rest couldn't change that sign. That
 // takes just a few digits, unless the two are very nearly equal.
 fn compare(a: Digits, a_scale: Scale, b: Digits, b_scale: Scale) -> i128 {
+  claim (result > 0) == (a.times(a_scale) > b.times(b_scale))
+  claim (result < 0) == (a.times(a_scale) < b.times(b_scale))
+
   var difference = i128(0), at = max(a.size + a_scale.places, b.size + b_scale.places)
+  proof all_digits_are_below(a, a_scale.places, at)
+  proof all_digits_are_below(b, b_scale.places, at)
   while at > 0 and -decisive < difference < decisive {
+    invariant difference * weight(at) + rest_below(a, a_scale, b, b_scale, at)
+      == a.times(a_scale) - b.times(b_scale)
+
+    spec before = difference
     at -= 1
     difference = difference * (1 << limb_bits)
       + i128(a.at(at - a_scale.places)) * a_scale.factor
       - i128(b.at(at - b_scale.places)) * b_scale.factor
+    proof takes_one_place(a, a_scale, b, b_scale, at, before, difference)
   }
 
+  proof rest_is_small(a, a_scale, b, b_scale, at)
+  proof keeps_its_sign(difference, weight(at), rest_below(a, a_scale, b, b_scale, at))
   difference
 }
 
@@ -132,4 +162,10 @@ pub spec fn is_nearest_ratio(dividend: Int, divisor: Int, bits: Int) -> Bool {
   (bits == 0 or 2 * dividend >= (magnitude_in(bits - 1) + magnitude_in(bits)) * divisor + odd)
     and (bits == infinity
       or 2 * dividend <= (magnitude_in(bits) + magnitude_in(bits + 1)) * divisor - odd)
+}
+
+// A ratio is the same in fine units as in units.
+pub proof fn units_cancel(dividend: Int, divisor: Int, bits: Int) {
+  claim is_nearest_ratio(dividend * (1 << units_shift), divisor * (1 << units_shift), bits)
+    == is_nearest_ratio(dividend, divisor, bits)
 }

@@ -5,7 +5,10 @@ part proofs/rounding
 import ./doubles {
   Significand, fraction_bits, magnitude_in, max_position, sign_bit, significand_bits,
 }
-import ./limbs { PlainLimbs, is_settled, limb_bits, lower_is_small, value_below, weight }
+import ./limbs {
+  PlainLimbs, is_settled, limb_bits, lower_is_small, top_has_the_sign, value_below, weight,
+  zeros_add_nothing,
+}
 import ./window { Base, Subtotal }
 
 const top = limbs.plain_top

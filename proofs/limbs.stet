@@ -2,7 +2,7 @@
 
 part of limbs
 
-proof fn next_weight(at: Int) {
+pub proof fn next_weight(at: Int) {
   require at >= 0
   claim weight(at + 1) == weight(at) * (1 << limb_bits)
 
@@ -62,4 +62,18 @@ pub proof fn lower_is_small<top>(digits: Row<top>, at: Int) {
     lower_is_small(digits, at - 1)
     shift_of_sum(limb_bits * (at - 1), limb_bits)
   }
+}
+
+pub proof fn top_has_the_sign<top>(digits: Row<top>) {
+  require is_settled(digits)
+  claim (digits[top] >= 0) == (value_below(digits, top + 1) >= 0)
+
+  lower_is_small(digits, top)
+}
+
+pub proof fn zeros_add_nothing<top>(digits: Row<top>, start: Int, end: Int) {
+  require 0 <= start <= end <= top + 1, every at in start..end { digits[at] == 0 }
+  claim value_below(digits, end) == value_below(digits, start)
+
+  if end > start { zeros_add_nothing(digits, start, end - 1) }
 }

@@ -34,20 +34,6 @@ proof fn upper_is_not_negative(digits: Row, at: Int) {
   if at <= top { upper_is_not_negative(digits, at + 1) }
 }
 
-proof fn top_has_the_sign(digits: Row) {
-  require is_settled(digits)
-  claim (digits[top] >= 0) == (number_in(digits) >= 0)
-
-  lower_is_small(digits, top)
-}
-
-proof fn zeros_add_nothing(digits: Row, start: Int, end: Int) {
-  require 0 <= start <= end <= top + 1, every at in start..end { digits[at] == 0 }
-  claim value_below(digits, end) == value_below(digits, start)
-
-  if end > start { zeros_add_nothing(digits, start, end - 1) }
-}
-
 proof fn width_of_row(digits: Row, highest: Int, width: Int) {
   require is_settled(digits), 0 <= highest <= top
   require every at in highest + 1..top + 1 { digits[at] == 0 }
@@ -125,7 +111,7 @@ proof fn fits_at_position(number: Int, width: Int, position: Int) {
   shift_of_sum(53, position)
 }
 
-proof fn magnitude_at(position: Int, significand: Int) {
+pub proof fn magnitude_at(position: Int, significand: Int) {
   require position >= 0, 0 <= significand <= 1 << 53, position == 0 or significand >= 1 << 52
   claim magnitude_in(position * (1 << 52) + significand) == significand * (1 << position)
 }
