@@ -1,10 +1,14 @@
 // The promises in README.md that take more than one call, or that are stated in a caller's terms.
 
 import ./doubles { units_in_finite }
-import ./exact_sum { Accumulator, accumulate, accumulate_by, is_sum_of, sum }
-import ./held { Held }
+import ./exact_sum {
+  Accumulator, Sign, UnequalLengths, WideAccumulator, accumulate, accumulate_by,
+  accumulate_products, accumulate_products_by, is_sum_of, is_sum_of_products, is_wide_total_of, sum,
+}
+import ./held { Held, paired }
 import ./kind
 import ./limbs
+import ./quotient
 import ./rounding
 import ./tally { Tally }
 
@@ -94,4 +98,102 @@ pub fn computed_share(values: [F64], start: Size, end: Size) -> Tally {
   claim terminates
 
   exact_sum.tally_by(start, end, at => values[at])
+}
+
+// Shuffling the pairs changes no bit of the total.
+pub fn products_have_the_same_bits(a: [(F64, F64)], b: [(F64, F64)]) -> Bool {
+  claim if is_permutation(a, b) { result }
+
+  (first, second) = (total_of_pairs(a), total_of_pairs(b))
+  proof if is_permutation(a, b) {
+    only_one_wide_total_is_right(first, second, Held.of_products(a))
+  }
+
+  first.bits() == second.bits()
+}
+
+fn total_of_pairs(pairs: [(F64, F64)]) -> F64 {
+  claim is_sum_of_products(result, pairs)
+
+  accumulate_products_by(pairs.size, at => pairs[at]).total()
+}
+
+// Nor does swapping the factors of any of them.
+pub proof fn factors_can_swap(a: [(F64, F64)], b: [(F64, F64)]) {
+  require a.size == b.size
+  require every at in 0..a.size {
+    identical(a[at], b[at]) or identical(a[at], (b[at].1, b[at].0))
+  }
+
+  claim Held.of_products(a) == Held.of_products(b)
+
+  if a.size > 0 { factors_can_swap(a[..a.size - 1], b[..b.size - 1]) }
+}
+
+proof fn only_one_wide_total_is_right(a: F64, b: F64, exact: Held) {
+  require is_wide_total_of(a, exact), is_wide_total_of(b, exact)
+  claim a.bits() == b.bits()
+
+  sign = if exact.units < 0 { 1 << 63 } else { 0 }
+  if exact.kind == :finite and a.bits() != b.bits() {
+    rounding.magnitudes_are_ordered(min(a.bits(), b.bits()) - sign, max(a.bits(), b.bits()) - sign)
+  }
+}
+
+// Plain values total just what they do in an Accumulator.
+pub fn wide_total_of_values(one: F64, row: [F64], shared: [F64]) -> F64 {
+  claim is_sum_of(result, [one] + row + shared)
+
+  var whole = WideAccumulator.new()
+  whole.add(one)
+  whole.add_all(row)
+  whole.merge(accumulate(shared))
+  proof held.lists_join([one], row)
+  proof held.lists_join([one] + row, shared)
+  whole.total()
+}
+
+// A budget of finite numbers has the sign of its true leak, however small that is.
+pub fn sign_of_leak(capacities: [F64], before: [F64], after: [F64], fluxes: [F64]) -> Sign
+    fails UnequalLengths {
+  require capacities.size == before.size, capacities.size == after.size
+  require are_finite(capacities), are_finite(before), are_finite(after), are_finite(fluxes)
+
+  spec leak = heat_in(capacities, after)
+    - heat_in(capacities, before)
+    - fluxes.sum(flux => units_in_finite(flux)) * (1 << 1074)
+  claim succeeds
+    and result == if leak < 0 { :negative } else if leak > 0 { :positive } else { :zero }
+
+  var budget = WideAccumulator.new()
+  budget.add_products(capacities, after)
+  budget.subtract(accumulate_products(capacities, before))
+  budget.subtract(accumulate(fluxes))
+  proof finite_products(capacities, before)
+  proof finite_products(capacities, after)
+  budget.sign()
+}
+
+fn are_finite(values: [F64]) -> Bool { values.all(value => value.is_finite()) }
+
+spec fn heat_in(weights: [F64], values: [F64]) -> Int {
+  require weights.size == values.size
+
+  range_list(0, values.size).sum(at => units_in_finite(weights[at]) * units_in_finite(values[at]))
+}
+
+proof fn finite_products(weights: [F64], values: [F64]) {
+  require weights.size == values.size, are_finite(weights), are_finite(values)
+  claim Held.of_products(paired(weights, values))
+    == Held { units: heat_in(weights, values), kind: :finite }
+}
+
+// A share of computed products allocates nothing, unless the caller's function does.
+pub fn computed_products(pairs: [(F64, F64)], start: Size, end: Size) -> WideAccumulator {
+  require start <= end <= pairs.size
+  claim never allocates
+  claim never panics except [limbs.out_of_range]
+  claim terminates
+
+  exact_sum.products_by(start, end, at => pairs[at])
 }

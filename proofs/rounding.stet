@@ -116,7 +116,7 @@ pub proof fn magnitude_at(position: Int, significand: Int) {
   claim magnitude_in(position * (1 << 52) + significand) == significand * (1 << position)
 }
 
-proof fn magnitudes_are_ordered(low: Int, high: Int) {
+pub proof fn magnitudes_are_ordered(low: Int, high: Int) {
   require 0 <= low < high
   claim high == low + 1
     or magnitude_in(low) + magnitude_in(low + 1) < magnitude_in(high - 1) + magnitude_in(high)
