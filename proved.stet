@@ -1,6 +1,8 @@
 // The promises in README.md that take more than one call, or that are stated in a caller's terms.
 
-import ./doubles { units_in_finite }
+part proofs/proved
+
+import ./doubles { magnitude_in, units_in, units_in_finite }
 import ./exact_sum {
   Accumulator, Sign, UnequalLengths, WideAccumulator, accumulate, accumulate_by,
   accumulate_products, accumulate_products_by, is_sum_of, is_sum_of_products, is_wide_total_of, sum,
@@ -8,7 +10,7 @@ import ./exact_sum {
 import ./held { Held, paired }
 import ./kind
 import ./limbs
-import ./quotient
+import ./quotient { is_nearest_ratio }
 import ./rounding
 import ./tally { Tally }
 
@@ -172,6 +174,29 @@ pub fn sign_of_leak(capacities: [F64], before: [F64], after: [F64], fluxes: [F64
   proof finite_products(capacities, before)
   proof finite_products(capacities, after)
   budget.sign()
+}
+
+// With finite values and finite positive weights, a mean never lies outside its values.
+pub fn mean_between(weights: [F64], values: [F64], low: F64, high: F64) -> F64
+    fails UnequalLengths {
+  require weights.size == values.size, values.size > 0, are_finite(weights), are_finite(values)
+  require every weight in weights { weight > 0.0 }
+  require every value in values { low <= value <= high }
+  claim succeeds and low <= result <= high
+
+  mean = accumulate_products(weights, values).divided_by(accumulate(weights))
+  proof {
+    (heat, weight) = (heat_in(weights, values), weight_in(weights))
+    finite_products(weights, values)
+    heat_is_between(weights, values, low, high)
+    prove Held.of_all(weights) == Held { units: weight, kind: :finite }
+    quotient.units_cancel(heat.abs(), weight, mean.bits() - if heat < 0 { 1 << 63 } else { 0 })
+    prove low <= values[0] <= high
+    mean_stops_at(low, heat, weight, mean)
+    mean_stops_at(high, heat, weight, mean)
+  }
+
+  mean
 }
 
 fn are_finite(values: [F64]) -> Bool { values.all(value => value.is_finite()) }
