@@ -1,6 +1,6 @@
 // Times the heat budget of a quarter-degree ocean model, in each way that a model would total it.
 
-import exact_sum { Accumulator }
+import exact_sum { Accumulator, WideAccumulator }
 import parallel
 
 const width = 1440
@@ -125,6 +125,23 @@ fn report_field(name: Str, rounds: Int, volume: [F64], temperature: [F64]) {
   }))
 }
 
+fn report_products(rounds: Int, volume: [F64], temperature: [F64]) {
+  report("heat, exact products", rounds, () => {
+    exact_sum.accumulate_products_by(cells, cell => (volume[cell], temperature[cell])).total()
+  })
+
+  // A column of land has no mean, so it counts as zero.
+  report("mean temperatures of columns", rounds, () => by_columns(place => {
+    var heat = WideAccumulator.new(), water = Accumulator.new()
+    for cell in place..cells by surface {
+      heat.add_product(volume[cell], temperature[cell])
+      water.add(volume[cell])
+    }
+
+    if volume[place] == 0.0 { 0.0 } else { heat.divided_by(water) }
+  }))
+}
+
 fn main() -> u8 {
   rounds = match Env.args() {
     [] => default_rounds
@@ -138,5 +155,6 @@ fn main() -> u8 {
   volume = parallel.filled_by(cells, cell => volume_of(cell))
   report_field("heat", rounds, volume, parallel.filled_by(cells, cell => temperature_of(cell)))
   report_field("flux", rounds, volume, parallel.filled_by(cells, cell => warming_of(cell)))
+  report_products(rounds, volume, parallel.filled_by(cells, cell => temperature_of(cell)))
   0
 }
