@@ -1,7 +1,7 @@
 # exact_sum
 
-Adds doubles exactly and rounds once. The total is the true sum, rounded to the nearest double with
-ties to even, so it has the same bits for any order or number of threads.
+Adds doubles and their products exactly, and rounds once. The total is the true sum, rounded to the
+nearest double with ties to even, so it has the same bits for any order or number of threads.
 
 Add it to a program with `stet add PATH/TO/THIS/FOLDER ocean/exact_sum`, and then:
 
@@ -34,16 +34,72 @@ fn main() {
 | `.add(value)`, `.add_all(values)` | Adds on this thread. `add_all` is faster, if you have a list. |
 | `.merge(other)`, `.subtract(other)` | Adds or takes away another accumulator, exactly. |
 | `.total()` | Rounds the sum so far. You can go on adding afterward. |
+| `.sign()` | Says whether the unrounded sum is `:negative`, `:zero`, `:positive` or `:nan`. |
+| `.divided_by(other)` | Returns the true quotient of two unrounded sums, rounded once. |
 
-Only the adding is exact. A product such as `volume * temperature` is rounded before it gets here.
+## Products and means
+If you write `capacity * temperature`, it's rounded before it gets here. Give the two factors
+instead, and their true product is added, however large or small it is. Such a sum is held in a
+`WideAccumulator`, which takes plain values too.
+
+```stet
+import ocean/exact_sum
+
+fn main() {
+  // Two cells, and then the same water with the first cell cut into two layers.
+  before = exact_sum.accumulate_products([4e15, 3e15], [12.3, 4.7])
+  capacities = [1e15, 3e15, 3e15]
+  after = exact_sum.accumulate_products(capacities, [12.3, 12.3, 4.7])
+
+  // The budget sets the change in heat, which is made of products, against plain fluxes.
+  var budget = copy after
+  budget.subtract(before)
+  budget.subtract(exact_sum.accumulate([1e18, -1e18]))
+  Console.print("{budget.sign()}")  // This prints zero.
+  budget.add(-0.25)
+  Console.print("{budget.total()}")  // This prints -0.25.
+
+  // The mean temperature is the heat divided by the capacity.
+  mean = after.divided_by(exact_sum.accumulate(capacities))
+  Console.print("{mean}")  // This prints 9.042857142857143.
+}
+```
+
+| Call | What it does |
+|-|-|
+| `sum_products(left, right)` | Returns the rounded total of two lists' products, using all cores. |
+| `accumulate_products(left, right)` | Does the same, but returns an unrounded `WideAccumulator`. |
+| `accumulate_products_by(count, i => (…, …))` | Does that for pairs that you compute. |
+| `WideAccumulator.new()` | Returns an empty one: a plain value of about 1.1 KB. |
+| `.add_product(a, b)`, `.add_products(left, right)` | Adds products on this thread. |
+
+A `WideAccumulator` has all of an `Accumulator`'s methods too. Its `merge` and `subtract` take
+either kind, and either kind can be divided by either. An `Accumulator` has no room for products, so
+to combine the two kinds, merge into the wide one.
+
+If two lists have different lengths, the call fails with `UnequalLengths`, and adds nothing.
+
+Only a product of two factors is exact. A third must be multiplied in beforehand, as in
+`add_product(density * volume, temperature)`, and that multiplication rounds.
 
 ## Infinities, NaN and zero
 1. If any value is NaN, or there are infinities of both signs, the total is NaN.
 2. Otherwise, if there's an infinity, the total is that infinity.
 3. Otherwise the true sum is rounded. It's infinite only if the whole sum is too large for a double,
-   whatever it passed through on the way. A sum of zero is +0.
+   whatever it passed through on the way. A sum of zero is +0, whatever zeros went into it.
 
-So leave out land cells that are marked with NaN, or give 0 for them in `accumulate_by`.
+A product is NaN if either factor is NaN, or if it's zero times an infinity. Otherwise an infinite
+factor makes it an infinity, signed as in multiplication. It then counts as a value in those rules.
+A product of finite factors never counts as an infinity.
+
+So leave out land cells that are marked with NaN, or give 0 for them in `accumulate_by`. In a
+product, a capacity of zero doesn't hide a temperature that's NaN.
+
+A sum of products can be too small for any double without being zero. It then totals +0 if it's
+positive and -0 if it's negative, so check a budget with `sign()`. An infinity has its own sign.
+
+A quotient follows IEEE 754 for signs, division by zero, infinities and NaN. A sum that's exactly
+zero counts as +0, and any other finite sum as finite and exact, whatever it would total.
 
 ## The demo
 It sums the heat in a hundred million made-up cells (800 MB), shows how plain totals change with the
@@ -77,6 +133,10 @@ them and aren't subnormal. On one core, other finite values take 2 to 3 ns each 
 rows of 80 or more they take about 3 to 7 ns. That's only slower, and never less exact.
 bench/unusual.stet times those, and tiny sums. With NaNs all through a run, it's about 12 ns.
 
+A product takes about 8 ns on one core, and a total or a quotient of products about half a
+microsecond. For the model above, on four cores, the heat takes about 0.4 s by exact products, and
+the mean temperatures of all its columns about 1 s.
+
 ## How it works
 Every finite double is a whole multiple of 2^-1074. An accumulator holds that whole number in 67
 limbs, which are 32 bits apart but 64 bits wide. Carries are settled after 2,047 additions
@@ -91,8 +151,14 @@ limbs, which are 32 bits apart but 64 bits wide. Carries are settled after 2,047
 The values that you give to `add` wait in the accumulator until there's a block of 80. A long list
 is cut into shares for the threads, and a share into strips, which are read side by side.
 
-The limbs have room for 2^75 times the largest double. Only merging a sum with its own copy over and
-over can pass that. It's checked whenever carries are settled, and a sum that's too large panics.
+A product is a whole multiple of 2^-2148, so a wide accumulator has 133 limbs. The two significands
+are multiplied as integers, and go straight into them (products.stet). To divide, it searches the
+doubles near a guess, comparing the dividend exactly with the divisor times each midpoint
+(quotient.stet). Its total is its quotient by 1.
+
+The limbs have room for 2^75 times the largest double, and wide ones for 2^89 times the largest
+product. Only merging a sum with its own copy over and over can pass that. It's checked whenever
+carries are settled, and a sum that's too large panics.
 
 ## What's proved
 - `sum` returns the true sum of its values, rounded to the nearest double with ties to even.
@@ -100,19 +166,30 @@ over can pass that. It's checked whenever carries are settled, and a sum that's 
   value once, and windows and bins lose nothing, subnormals included.
 - `add`, `add_all`, `merge` and `subtract` change what an accumulator holds by exactly the right
   amount, and `total` rounds that in the same way.
-- Infinities, NaN and zero follow the three rules above, through all of those calls. Subtracting a
-  sum is the same as adding the negation of each of its values.
-- Only one double fits those rules, so order and sharing can't change a total.
-- If you subtract one sum of finite values from another, the same values in another order give +0,
-  and sums that differ at all never give zero.
+- The same is true of `sum_products`, `accumulate_products`, `accumulate_products_by` and a
+  `WideAccumulator`'s methods, with each product kept whole. A call that takes two lists fails just
+  when their lengths differ, and `add_products` then changes nothing.
+- Infinities, NaN and zero follow the rules above, through all of those calls. Subtracting an
+  `Accumulator` is the same as adding the negation of each of its values.
+- Only one double fits those rules, so a total isn't changed by sharing, or by the order of values,
+  pairs or factors. Plain values total the same in either kind of accumulator.
+- If you subtract one `Accumulator` of finite values from another, the same values in another order
+  give +0, and sums that differ at all never give zero.
+- `sign` is that of the true sum, so a budget of finite products and fluxes is `:zero` only if
+  nothing leaked.
+- `divided_by` returns the true quotient, rounded to the nearest double with ties to even, and
+  follows the rules above. With finite values and finite positive weights, a mean never lies outside
+  its values.
 - No bin, and no limb of the row, overflows. A window's lower limb wraps by design, and the block's
   sum is still exact.
-- `add`, `add_all`, `merge`, `subtract`, `total` and a thread's share always end, and can only panic
-  at the size check above. The compiler checks that they never allocate.
-- Settling carries never trips that check while the row is within 2^75 times the largest double.
+- The methods that add, `merge`, `subtract`, `total`, `sign`, `divided_by` and a thread's share
+  always end, and can only panic at the size check above. The compiler checks that they never
+  allocate.
+- Settling carries never trips that check while the row is within the room above.
 - No arithmetic or index anywhere in the package can panic.
 
-Each call's claims are in exact_sum.stet, and those about several calls are in proved.stet.
+Each call's claims are in exact_sum.stet, products.stet or means.stet, and those about several calls
+are in proved.stet.
 
 ### Where the proofs stop
 - What they say of a total is about calls that return. The size check is made at run time.
@@ -120,16 +197,19 @@ Each call's claims are in exact_sum.stet, and those about several calls are in p
   standard one, but only a caller in another language could see that, and no test does.
 - `accumulate_by` is proved for the functions that this project gives it, one of which reads any
   list. To have it proved for yours, claim `is_sum_of` as shown below. Yours may panic or allocate.
+  The same goes for `accumulate_products_by`, with `is_sum_of_products`.
 - They assume that Stet's parallel loops give a plain loop's result, and that its vector code does
   what the source says.
-- They rest on three short definitions: what a double's bits stand for (`units_in`, doubles.stet),
-  which double is nearest (`is_nearest`, rounding.stet), and the rule for infinities and NaN
-  (`kind_by_the_rule`, kind.stet). Tests compare totals with a big-integer model that uses none of
-  them.
+- They rest on a few short definitions: what a double's bits stand for (`units_in`, doubles.stet),
+  which double is nearest (`is_nearest`, rounding.stet, and `is_nearest_ratio`, quotient.stet), the
+  rules for infinities and NaN (those named `…_by_the_rule`, kind.stet), and those for signs and
+  division (`sign_of` and `is_quotient_of`, means.stet). Tests compare totals and quotients with a
+  big-integer model that uses none of them.
 
 ### Proving it for your own function
 `is_sum_of(total, values)` says that a total is the true sum of the values, rounded by the rules
-above. It's only for claims, so the list here is never made.
+above, and `is_sum_of_products(total, pairs)` says that of products. They're only for claims, so the
+lists here are never made.
 
 ```stet
 import ocean/exact_sum
@@ -142,24 +222,36 @@ fn heat(volumes: [F64], temperatures: [F64]) -> F64 {
   exact_sum.accumulate_by(volumes.size, i => volumes[i] * temperatures[i]).total()
 }
 
+fn exact_heat(volumes: [F64], temperatures: [F64]) -> F64 {
+  require volumes.size == temperatures.size
+  spec cells = range_list(0, volumes.size).map(i => (volumes[i], temperatures[i]))
+  claim exact_sum.is_sum_of_products(result, cells)
+
+  exact_sum.accumulate_products_by(volumes.size, i => (volumes[i], temperatures[i])).total()
+}
+
 fn main() {
   Console.print("{heat([2.0, 3.0], [5.0, 7.0])}")  // This prints 31.
+  Console.print("{exact_heat([2.0, 3.0], [5.0, 7.0])}")  // This prints 31.
 }
 ```
 
 ## What's only tested
-- That `sum`, `accumulate` and `accumulate_by` return, and that the last only asks your function for
-  indexes below the count. Both are proved for a thread's share, but not for the code around it.
-- That those three allocate nothing for each value. A call that's shared among threads allocates a
-  list for the shares' sums.
+- That the six calls which use all cores return, and that those which take your function only ask it
+  for indexes below the count. Both are proved for a thread's share, but not for the code around it.
+- That those six allocate nothing for each value or pair. A call that's shared among threads
+  allocates a list for the shares' sums.
 - That a sum which is too large does panic.
-- That ordinary values fit a window, and so take the fast way.
+- That ordinary values fit a window, and so take the fast way, and that a quotient's first guess is
+  close. The answers are proved either way.
 - Real threads and vectors. test/every_call.py runs every call on 1, 2, 4 and 7 threads, and on 3
   without AVX-512, with values that go through windows, through bins and one at a time. It compares
   every bit that's held with Python's integers, unless the total is infinite or NaN.
+  test/every_product.py compares the totals, signs and quotients of products with Python's too.
 - The examples on this page, which test/as_a_caller.sh proves and runs from another program.
 - Speed. test/hundred_million.sh runs the demo at full size on 1, 2, 3, 4 and 7 threads, and without
   AVX-512. It expects the total that Python's `math.fsum` gives, within two seconds.
   test/slow_ways.sh expects 20 ns at most for a value that fits no window, and that rows which are
-  just long enough for bins don't take much longer than shorter ones. Nothing checks the other times
-  on this page.
+  just long enough for bins don't take much longer than shorter ones. test/many_products.sh adds a
+  hundred million products by each call, on 1, 2, 4 and 7 threads, and expects one thread to take
+  two seconds at most. Nothing checks the other times on this page.

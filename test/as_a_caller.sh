@@ -21,10 +21,13 @@ for example in "$folder"/example*; do
   cp "$example" src/main.stet
   stet prove
   stet run > "$folder/printed"
-  sed -n 's/.*This prints \([-0-9.]*[0-9]\).*/\1/p' "$example" | diff - "$folder/printed"
+  sed -n 's/.*This prints \([^ ,]*[^ ,.]\).*/\1/p' "$example" | diff - "$folder/printed"
 done
 
 # A caller's claim has to say enough that a wrong total can't meet it.
-sed 's/\.total()$/.total() + 1.0/' "$(grep -l is_sum_of "$folder"/example*)" > src/main.stet
-stet check
-if stet prove; then exit 1; fi
+claims=$(grep -l is_sum_of "$folder"/example*)
+for call in accumulate_by accumulate_products_by; do
+  sed "/$call(/s/\.total()\$/.total() + 1.0/" "$claims" > src/main.stet
+  stet check
+  if stet prove; then exit 1; fi
+done
