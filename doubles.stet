@@ -78,8 +78,6 @@ pub proof fn parts_of_a_product(a: F64, b: F64) {
 
   prove units_in_finite(a) == signed_significand_of(a) * (1 << position_of(head_of(a)))
   prove units_in_finite(b) == signed_significand_of(b) * (1 << position_of(head_of(b)))
-
-  shift_of_sum(position_of(head_of(a)), position_of(head_of(b)))
 }
 
 pub proof fn zeros_add_no_units(values: [F64], start: Int, end: Int) {

@@ -84,7 +84,6 @@ pub inline fn Limbs.add_product(edit self, a: Addend, b: Addend, shift: Shift<to
   claim @value() == (old self).value() + a * b * (1 << shift)
 
   product = i128(a) * b
-  proof shift_of_sum(shift, 53)
   @add(Int(product & ((1 << 53) - 1)), shift)
   @add(Int(product >> 53), shift + 53)
 }

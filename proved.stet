@@ -55,7 +55,7 @@ pub fn total_of_shares(one: F64, row: [F64], shared: [F64], computed: [F64]) -> 
   // Each call joins one more list to those before it.
   proof held.lists_join([one], row)
   proof held.lists_join([one] + row, shared)
-  proof held.lists_join([one] + row + shared, computed)
+  proof held.lists_join([one] + row + shared, computed)  // The last call is like the others.
   whole.total()
 }
 

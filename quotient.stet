@@ -7,7 +7,6 @@ part proofs/quotient
 
 import ./doubles { fraction_bits, magnitude_in, sign_bit, units_shift }
 import ./limbs { WideLimbs, is_settled, limb_bits, value_below, weight }
-import ./rounding
 
 const top = limbs.wide_top
 pub const infinity_bits = 0x7ff << fraction_bits
@@ -61,8 +60,6 @@ pub fn nearest_bits(dividend: Digits, divisor: Digits) -> Bits {
   var low: Bits = 0, high: Bits = infinity_bits
   guess = guessed_bits(dividend, divisor)
   for bits in [guess - guess_error, guess + guess_error] {
-    invariant is_between(dividend, divisor, low, high)
-
     if low <= bits < high {
       if rounds_above(dividend, divisor, bits) { low = bits + 1 } else { high = bits }
     }
@@ -130,18 +127,21 @@ fn compare(a: Digits, a_scale: Scale, b: Digits, b_scale: Scale) -> i128 {
   claim (result < 0) == (a.times(a_scale) < b.times(b_scale))
 
   var difference = i128(0), at = max(a.size + a_scale.places, b.size + b_scale.places)
-  proof all_digits_are_below(a, a_scale.places, at)
-  proof all_digits_are_below(b, b_scale.places, at)
+
+  // At first, both numbers are wholly below `at`.
+  proof {
+    all_digits_are_below(a, a_scale.places, at)
+    all_digits_are_below(b, b_scale.places, at)
+  }
+
   while at > 0 and -decisive < difference < decisive {
     invariant difference * weight(at) + rest_below(a, a_scale, b, b_scale, at)
       == a.times(a_scale) - b.times(b_scale)
 
-    spec before = difference
     at -= 1
     difference = difference * (1 << limb_bits)
       + i128(a.at(at - a_scale.places)) * a_scale.factor
       - i128(b.at(at - b_scale.places)) * b_scale.factor
-    proof takes_one_place(a, a_scale, b, b_scale, at, before, difference)
   }
 
   proof rest_is_small(a, a_scale, b, b_scale, at)

@@ -16,8 +16,6 @@ proof fn order_is_in_units(a: F64, b: F64) {
   claim (a <= b) == (units_in(a.bits()) <= units_in(b.bits()))
 
   (size_a, size_b) = (Int(a.bits()) % (1 << 63), Int(b.bits()) % (1 << 63))
-  if size_a > 0 { magnitudes_rise(0, size_a) }
-  if size_b > 0 { magnitudes_rise(0, size_b) }
   if size_a != size_b { magnitudes_rise(min(size_a, size_b), max(size_a, size_b)) }
 }
 
@@ -35,12 +33,9 @@ proof fn heat_is_between(weights: [F64], values: [F64], low: F64, high: F64) {
     last = values.size - 1
     heat_is_between(weights[..last], values[..last], low, high)
     order_is_in_units(weights[last], 0.0)
-    order_is_in_units(low, values[last])
-    order_is_in_units(values[last], high)
     weight = units_in_finite(weights[last])
     value = units_in_finite(values[last])
     prove weight_in(weights) == weight_in(weights[..last]) + weight
-    prove heat_in(weights, values) == heat_in(weights[..last], values[..last]) + weight * value
     mul_monotonic(units_in(low.bits()), value, weight)
     mul_monotonic(value, units_in(high.bits()), weight)
   }
@@ -59,9 +54,7 @@ proof fn rounding_stops_at(bound: Int, dividend: Int, divisor: Int, bits: Int) {
   }
 
   if bits > bound {
-    magnitudes_rise(bound, bits)
     if bits - 1 > bound { magnitudes_rise(bound, bits - 1) }
-    mul_monotonic(2 * magnitude_in(bound) + 1, magnitude_in(bits - 1) + magnitude_in(bits), divisor)
   }
 }
 
@@ -74,9 +67,7 @@ proof fn mean_stops_at(bound: F64, heat: Int, weight: Int, mean: F64) {
   claim if heat <= units_in(bound.bits()) * weight { mean <= bound }
 
   size = Int(bound.bits()) % (1 << 63)
-  if size > 0 { magnitudes_rise(0, size) }
-  if bits > 0 { magnitudes_rise(0, bits) }
   rounding_stops_at(size, heat.abs(), weight, bits)
   order_is_in_units(bound, mean)
-  order_is_in_units(mean, bound)
+  order_is_in_units(mean, bound)  // This is the same step, for an upper bound.
 }

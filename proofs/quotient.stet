@@ -50,31 +50,12 @@ proof fn all_digits_are_below(digits: Digits, places: Int, end: Int) {
   limbs.zeros_add_nothing(digits.row, min(end - places, top + 1), top + 1)
 }
 
-proof fn takes_one_place(
-  a: Digits,
-  a_scale: Scale,
-  b: Digits,
-  b_scale: Scale,
-  at: Size,
-  before: Int,
-  after: Int,
-) {
-  require after
-    == before * (1 << limb_bits)
-      + a.at(at - a_scale.places) * a_scale.factor
-      - b.at(at - b_scale.places) * b_scale.factor
-  claim after * weight(at) + rest_below(a, a_scale, b, b_scale, at)
-    == before * weight(at + 1) + rest_below(a, a_scale, b, b_scale, at + 1)
-
-  limbs.next_weight(at)
-}
-
 proof fn rest_is_small(a: Digits, a_scale: Scale, b: Digits, b_scale: Scale, end: Int) {
   require end >= 0
   claim -decisive * weight(end) < rest_below(a, a_scale, b, b_scale, end) < decisive * weight(end)
 
   below_is_small(a, a_scale.places, end)
-  below_is_small(b, b_scale.places, end)
+  below_is_small(b, b_scale.places, end)  // The rest is a difference, so it needs both bounds.
   mul_monotonic(a_scale.factor, (1 << 54) - 1, a.below(a_scale.places, end))
   mul_monotonic(b_scale.factor, (1 << 54) - 1, b.below(b_scale.places, end))
 }
@@ -104,9 +85,6 @@ proof fn midpoint_at(position: Int, significand: Int) {
   require position >= 0, 0 <= significand < 1 << 53, position == 0 or significand >= 1 << 52
   claim midpoint_after(position * (1 << 52) + significand)
     == (2 * significand + 1) * (1 << position)
-
-  rounding.magnitude_at(position, significand)
-  rounding.magnitude_at(position, significand + 1)
 }
 
 proof fn scale_is_a_shift(digits: Digits, scale: Scale, odd: Int, shift: Int, extra: Int) {
@@ -114,7 +92,6 @@ proof fn scale_is_a_shift(digits: Digits, scale: Scale, odd: Int, shift: Int, ex
   require scale.factor == odd * (1 << ((shift + extra) % limb_bits))
   claim digits.times(scale) == odd * (1 << shift) * digits.magnitude() * (1 << extra)
 
-  shift_of_sum(shift, extra)
   shift_of_sum(limb_bits * scale.places, (shift + extra) % limb_bits)
 }
 

@@ -111,7 +111,7 @@ proof fn fits_at_position(number: Int, width: Int, position: Int) {
   shift_of_sum(53, position)
 }
 
-pub proof fn magnitude_at(position: Int, significand: Int) {
+proof fn magnitude_at(position: Int, significand: Int) {
   require position >= 0, 0 <= significand <= 1 << 53, position == 0 or significand >= 1 << 52
   claim magnitude_in(position * (1 << 52) + significand) == significand * (1 << position)
 }
