@@ -1,7 +1,9 @@
 # Notes
 
 ## Open questions
-None.
+- Should a sum of products merge into a plain `Accumulator` too? Here it only goes the other way,
+  into a `WideAccumulator`. Room for products would make every `Accumulator` about half as large
+  again, and programs that use none must keep their speed.
 
 ## Rules that must always hold
 1. The total is the true sum of the values and products, rounded once to the nearest double, with
@@ -26,7 +28,6 @@ None.
 11. A program that uses no products, signs or quotients pays nothing for them.
 
 ## Other rules
-- A call that's refused for its lists' lengths adds nothing.
 - A row of limbs has a fixed size, with room for 2^75 times the largest double, or in a
   WideAccumulator, 2^89 times the largest product. Only merging a sum with its own copy over and
   over can pass that, and then it panics, and never wraps.
