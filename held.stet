@@ -98,6 +98,12 @@ pub proof fn pairs_join(a: [(F64, F64)], b: [(F64, F64)]) {
   claim Held.of_products(a + b) == Held.of_products(a).plus(Held.of_products(b))
 }
 
+pub proof fn one_more_pair(pairs: [(F64, F64)], at: Int) {
+  require 0 <= at < pairs.size
+  claim Held.of_products(pairs[..at + 1])
+    == Held.of_products(pairs[..at]).plus(Held.of_product(pairs[at].0, pairs[at].1))
+}
+
 // Adding values one at a time gives their sum, and follows the rule for infinities and NaN.
 pub proof fn block_is_a_list(values: [F64], count: Int) {
   require 0 <= count <= values.size

@@ -78,12 +78,17 @@ internal fn products_by(
   pair_at: pure fn(Size) -> (F64, F64),
 ) -> WideAccumulator {
   require start <= end
-  claim result.held() == Held.of_products(listed_pairs(start, end, pair_at))
+  spec pairs = listed_pairs(start, end, pair_at)
+  claim result.held() == Held.of_products(pairs)
 
   var own = WideAccumulator.new()
   for at in start..end {
+    // The prover can find these two steps, but callers would wait for it too.
+    invariant own.held() == Held.of_products(pairs[..at - start])
+
     (a, b) = pair_at(at)
     own.add_product(a, b)
+    proof held.one_more_pair(pairs, at - start)  // Each pass adds just the next pair.
   }
 
   own
@@ -159,7 +164,13 @@ pub fn WideAccumulator.add_products(edit self, left: [F64], right: [F64]) fails 
   claim terminates
 
   if left.size != right.size { fail UnequalLengths { left: left.size, right: right.size } }
-  for at in 0..left.size { @add_product(left[at], right[at]) }
+  for at in 0..left.size {
+    // As in `products_by`, these steps only shorten the proof.
+    invariant @held() == (old self).held().plus(Held.of_products(paired(left, right)[..at]))
+
+    @add_product(left[at], right[at])
+    proof held.one_more_pair(paired(left, right), at)  // Each pass adds just the next pair.
+  }
 }
 
 pub fn WideAccumulator.add(edit self, value: F64) {
