@@ -4,7 +4,7 @@
 // Limb i counts in steps of 2^(32 i), but has 64 bits to do it in. The spare bits let an addition
 // touch just two limbs, and leave its carries for later.
 
-part proofs/limbs
+part multiples, proofs/limbs
 
 import ./doubles
 
@@ -165,7 +165,8 @@ fn pass_carries<top>(edit row: Row<top>) {
   if not -max_top <= row[top] <= max_top { out_of_range(top) }
 }
 
-// No machine could add enough values to get here, but merging a sum with itself doubles it.
+// No machine could add enough values to get here, but merging a sum with itself doubles it, and a
+// multiple can start near the limit.
 pub fn out_of_range(top: Int) -> never {
   if top == wide_top { panic("an exact sum is over 2^89 times the largest product") }
   panic("an exact sum is over 2^75 times the largest double")

@@ -122,3 +122,58 @@ test "widening loses nothing, from a row with carries waiting or a full top limb
     expect widened(plain).integer() == plain.integer().shl(1074)
   }
 }
+
+type Position = Int where 0 <= it <= doubles.max_position
+
+// The multiple has to be exact if it fits, and refused if it doesn't.
+fn check_multiple(wide: WideLimbs, significand: Addend, position: Position) {
+  product = wide.integer().mul_int(significand).shl(position)
+  expected = product.shr(1074)
+  if expected.shl(1074) != product {
+    expect multiplied(wide, significand, position) fails :too_fine
+  } else if expected.shr(32 * wide_top).to_int() is some(high) and -1 << 61 <= high <= 1 << 61 {
+    expect multiplied(wide, significand, position).integer() == expected
+  } else {
+    expect multiplied(wide, significand, position) fails :too_large
+  }
+}
+
+test "a multiple agrees with a big integer, or is refused if it doesn't fit" (
+  terms: List<(Addend, Shift<wide_top>)>,
+  significand: Addend,
+  position: Position,
+) {
+  var wide = WideLimbs.zero()
+  for (addend, shift) in terms { wide.add(addend, shift) }
+  check_multiple(wide, significand, position)
+}
+
+test "so does one of limbs whose carries are waiting, at every position" {
+  wide = repeated<wide_top>(each(max_addend, -max_addend), each(31, 4191), max_pending)
+  for position in 0..=doubles.max_position { check_multiple(wide, max_addend, position) }
+}
+
+test "a multiple can use the lowest bit of the row, and none below it" {
+  sign = each(1, -1)
+  wide = repeated<wide_top>(3 * sign, 40, 1)
+  expect multiplied(wide, 1 << 52, 1074 - 92).integer() == Integer.from_int(3 * sign)
+  expect multiplied(wide, 1 << 52, 1074 - 93) fails :too_fine
+}
+
+// Returns the highest or the lowest number that a wide row can hold.
+fn fullest(sign: Int) -> WideLimbs {
+  var row = [if sign > 0 { limb_mask } else { 0 }; wide_top + 1]
+  row[wide_top] = sign * max_top
+  Limbs { row, pending: 0 }
+}
+
+test "a multiple can fill the top limb, and no more" {
+  full = fullest(each(1, -1))
+  expect multiplied(full, 1, 1074).integer() == full.integer()
+  expect multiplied(full, 2, 1074) fails :too_large
+  expect multiplied(full, each(max_addend, -max_addend), doubles.max_position) fails :too_large
+
+  // Zero is nearer to the lowest number than to the highest.
+  expect multiplied(fullest(-1), -1, 1074).integer() == fullest(-1).integer().neg()
+  expect multiplied(fullest(1), -1, 1074) fails :too_large
+}

@@ -1,0 +1,65 @@
+// Multiplies a wide row of limbs by a double, exactly or not at all.
+//
+// A multiple can reach far above or below the row that it came from. So it's worked out in a longer
+// row, which has room for any of them, and is only kept if all of it lies in the wide row's part.
+
+part of limbs
+
+// Why a wide row can't hold a multiple: it's past the room, or has a bit below the lowest limb.
+pub type DoesNotFit = too_large | too_fine
+
+DoesNotFit is Shown {
+  fn text(self) -> LogLine {
+    match self {
+      :too_large => "a multiple of an exact sum is over 2^89 times the largest product"
+      :too_fine => "a multiple of an exact sum has a bit below 2^-2148"
+    }
+  }
+}
+
+// The long row has this many limbs below a wide row's lowest, which is enough for a factor of
+// 2^-1074. Above them, it has enough for the top limb times the largest double.
+const extra_below = 34
+const long_top = 200
+
+// The long row's limb that's level with a wide row's top one.
+const level_with_top = extra_below + wide_top
+
+// Returns wide * significand * 2^(position - 1074).
+pub fn multiplied(wide: WideLimbs, significand: Addend, position: Int) -> WideLimbs
+    fails DoesNotFit {
+  require 0 <= position <= doubles.max_position
+
+  shift = position + extra_below * limb_bits - doubles.units_shift
+  var long = Limbs<long_top>.zero()
+  for at, limb in wide.row {
+    if limb != 0 {
+      long.add_wide(i128(limb) * significand, at * limb_bits + shift)
+    }
+  }
+
+  long.settle()
+  narrowed(long.row)
+}
+
+// Returns the wide row that a settled long one stands for.
+fn narrowed(digits: Row<long_top>) -> WideLimbs fails DoesNotFit {
+  if digits[..extra_below].any(digit => digit != 0) { fail :too_fine }
+
+  var row: Row<wide_top> = [0; wide_top + 1]
+  row[..wide_top].copy_from(digits[extra_below..level_with_top])
+  row[wide_top] = top_limb_of(digits)
+  Limbs { row, pending: 0 }
+}
+
+// Gathers the highest digits into the one limb that a wide row has for them.
+fn top_limb_of(digits: Row<long_top>) -> Int fails DoesNotFit {
+  var high = digits[long_top]
+  for at in reverse level_with_top..long_top {
+    higher = i128(high) * (1 << limb_bits) + digits[at]
+    if not -max_top <= higher <= max_top { fail :too_large }
+    high = Int(higher)
+  }
+
+  high
+}
