@@ -26,6 +26,20 @@ pub fn quotient(above: [(F64, F64)], below: [(F64, F64)]) -> F64 {
   stand_in(above) / stand_in(below)
 }
 
+// Returns the total of a sum of products, times a factor.
+pub fn multiple(pairs: [(F64, F64)], factor: F64) -> F64 {
+  if not odd_products(pairs).is_empty() or not factor.is_finite() {
+    return stand_in(pairs) * factor
+  }
+
+  divided(finer_units_in_multiple(pairs, factor), Integer.from_int(1).shl(3222))
+}
+
+// Returns a sum of finite products, times a finite factor, times 2^3222.
+pub fn finer_units_in_multiple(pairs: [(F64, F64)], factor: F64) -> Integer {
+  fine_units_in_all(pairs).mul(units_in(factor))
+}
+
 // Returns a sum's infinity or NaN if it has one, and otherwise -1, +0 or 1.
 pub fn stand_in(pairs: [(F64, F64)]) -> F64 {
   odd = odd_products(pairs)

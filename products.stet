@@ -221,6 +221,42 @@ pub fn WideAccumulator.subtract<Sum: ExactSum>(edit self, other: Sum) {
   @merge(negated)
 }
 
+// Why a multiple can't be held exactly: it's `:too_large` or `:too_fine`.
+pub type DoesNotFit = limbs.DoesNotFit
+
+// Returns the sum times the factor, with no rounding. Infinities and NaN follow the rule for
+// `add_product`, with the unrounded sum as one factor.
+//
+// It fails if the multiple has a bit below 2^-2148, or is past the room of 2^89 times the largest
+// product.
+pub fn WideAccumulator.multiplied_by(self, factor: F64) -> WideAccumulator fails DoesNotFit {
+  head = doubles.head_of(factor)
+  if @kind != :finite or not doubles.is_finite(head) {
+    return WideAccumulator {
+      fine_units: WideLimbs.zero(),
+      kind: kind.kind_of_product(@stand_in(), factor),
+    }
+  }
+
+  significand = doubles.signed_significand_of(factor)
+  fine_units = limbs.multiplied(@fine_units, significand, doubles.position_of(head))
+  WideAccumulator { fine_units, kind: :finite }
+}
+
+// Does what `WideAccumulator.multiplied_by` does, but can't fail.
+pub fn Accumulator.multiplied_by(self, factor: F64) -> WideAccumulator {
+  @widened().multiplied_by(factor) catch _ { panic("any multiple of a plain sum fits") }
+}
+
+// Returns a double that counts as the sum does in the rule for a product. Its total wouldn't, since
+// that can round to zero or to an infinity.
+fn WideAccumulator.stand_in(self) -> F64 {
+  if @kind != :finite { return kind.value_of(@kind) }
+
+  sign = @sign()
+  if sign == :zero { 0.0 } else if sign == :positive { 1.0 } else { -1.0 }
+}
+
 // Returns the sum so far, rounded as `Accumulator.total` describes. A sum that isn't zero, but is
 // too small for any double, gives a zero with its own sign.
 pub fn WideAccumulator.total(self) -> F64 {
