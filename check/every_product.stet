@@ -17,6 +17,12 @@ fn print_held(name: Str, held: WideAccumulator, left: [F64], other: WideAccumula
   Console.print("{name}: {held.total().bits()} {held.sign()} {quotients} {difference.sign()}")
 }
 
+// Returns a multiple's total and its quotient by the original, or else why it was refused.
+fn described_multiple(held: WideAccumulator, factor: F64) -> Text {
+  multiple = held.multiplied_by(factor) catch e { return e.name }
+  "{multiple.total().bits()} {multiple.divided_by(held).bits()}"
+}
+
 fn on_own_threads(
   count: Size,
   add_band: pure fn(edit WideAccumulator, Size, Size),
@@ -57,4 +63,9 @@ fn main() {
   })
 
   print_held("add_products", by_lists, left, plain)
+
+  for factor in [-1.0, 4.1e6, 0.1, -1e-300, 1e300] {
+    of_values = exact_sum.accumulate(left).multiplied_by(factor).total().bits()
+    Console.print("multiplied_by: {of_values} {described_multiple(computed, factor)}")
+  }
 }

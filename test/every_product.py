@@ -1,6 +1,6 @@
 #!/usr/bin/env python3
-# Runs every call that adds products on real threads, and compares totals, signs and quotients with
-# those of Python's integers, which share no code with the package.
+# Runs every call that adds products on real threads, and compares totals, signs, quotients and
+# multiples with those of Python's integers, which share no code with the package.
 import math
 import os
 import random
@@ -11,6 +11,7 @@ import tempfile
 
 COUNT = 3 * 2**17 + 1237  # Three shares, of unequal sizes.
 CALLS = ["accumulate_products", "accumulate_products_by", "add_product", "add_products"]
+FACTORS = [-1.0, 4.1e6, 0.1, -1e-300, 1e300]
 rng = random.Random(1)
 
 
@@ -51,6 +52,17 @@ def bits_of_quotient(above, below):
     return struct.unpack("<Q", struct.pack("<d", quotient))[0]
 
 
+def multiples_line(heat, weight, factor):
+    multiple, lost = divmod(heat * units_in(factor), 2**1074)
+    if lost:
+        described = "too_fine"
+    elif abs(multiple) > units_in(sys.float_info.max) ** 2 * 2**89:
+        described = "too_large"
+    else:
+        described = f"{bits_of_quotient(multiple, 2**2148)} {bits_of_quotient(multiple, heat)}"
+    return f"multiplied_by: {bits_of_quotient(weight * units_in(factor), 2**3222)} {described}"
+
+
 def expected_lines(pairs):
     heat = sum(units_in(a) * units_in(b) for a, b in pairs)
     weight = sum(units_in(a) for a, _ in pairs) << 1074
@@ -58,7 +70,8 @@ def expected_lines(pairs):
     sign = "positive" if heat > 0 else "negative"
     quotients = f"{bits_of_quotient(heat, weight)} {bits_of_quotient(weight, heat)}"
     held = [f"{call}: {total} {sign} {quotients} zero" for call in CALLS]
-    return [f"sum_products: {total}"] + held
+    multiples = [multiples_line(heat, weight, factor) for factor in FACTORS]
+    return [f"sum_products: {total}"] + held + multiples
 
 
 with tempfile.TemporaryDirectory() as folder:
