@@ -80,6 +80,28 @@ pub proof fn parts_of_a_product(a: F64, b: F64) {
   prove units_in_finite(b) == signed_significand_of(b) * (1 << position_of(head_of(b)))
 }
 
+pub proof fn units_are_bounded(value: F64) {
+  claim units_in_finite(value).abs() <= 1 << (significand_bits + max_position)
+
+  if value.is_finite() {
+    position = position_of(head_of(value))
+    prove units_in_finite(value).abs() == significand_of(value) * (1 << position)
+    shift_of_sum(position, max_position - position)
+    mul_monotonic(1, 1 << (max_position - position), 1 << position)
+    mul_monotonic(significand_of(value), 1 << significand_bits, 1 << position)
+  }
+}
+
+pub proof fn sums_are_bounded(values: [F64], count: Int) {
+  require 0 <= count <= values.size
+  claim units_in_all(values, count).abs() <= count * (1 << (significand_bits + max_position))
+
+  if count > 0 {
+    sums_are_bounded(values, count - 1)
+    units_are_bounded(values[count - 1])
+  }
+}
+
 pub proof fn zeros_add_no_units(values: [F64], start: Int, end: Int) {
   require 0 <= start <= end <= values.size, every at in start..end { values[at] == 0.0 }
   claim units_in_all(values, end) == units_in_all(values, start)

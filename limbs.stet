@@ -173,7 +173,7 @@ pub fn out_of_range(top: Int) -> never {
 }
 
 // The room that README.md promises. This uses none of the row's own limits.
-spec fn has_room_for(units: Int, top: Int) -> Bool {
+pub spec fn has_room_for(units: Int, top: Int) -> Bool {
   largest = doubles.units_in(F64.max_value().bits())
   is_within(
     units,

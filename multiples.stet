@@ -30,33 +30,69 @@ pub fn multiplied(wide: WideLimbs, significand: Addend, position: Int) -> WideLi
     fails DoesNotFit {
   require 0 <= position <= doubles.max_position
 
+  spec exact = wide.value() * (significand * (1 << position))
+  claim if succeeds { result.value() * (1 << doubles.units_shift) == exact }
+  claim if fails :too_fine { exact % (1 << doubles.units_shift) != 0 }
+  claim if fails :too_large {
+    not has_room_for(exact / (1 << doubles.units_shift), wide_top)
+  }
+
   shift = position + extra_below * limb_bits - doubles.units_shift
   var long = Limbs<long_top>.zero()
   for at, limb in wide.row {
+    invariant long.value() == value_below(wide.row, at) * significand * (1 << shift)
+
+    proof shift_of_sum(at * limb_bits, shift)
     if limb != 0 {
       long.add_wide(i128(limb) * significand, at * limb_bits + shift)
     }
   }
 
   long.settle()
-  narrowed(long.row)
+  proof shift_of_sum(position, extra_below * limb_bits - doubles.units_shift)
+  prove long.value() == exact * (1 << (extra_below * limb_bits - doubles.units_shift))
+  proof extra_bits_cancel(exact, long.value())
+  narrowed(long)
 }
 
-// Returns the wide row that a settled long one stands for.
-fn narrowed(digits: Row<long_top>) -> WideLimbs fails DoesNotFit {
-  if digits[..extra_below].any(digit => digit != 0) { fail :too_fine }
+// Returns the wide row that a long one stands for.
+fn narrowed(long: Limbs<long_top>) -> WideLimbs fails DoesNotFit {
+  proved require is_settled(long.row)
+  claim if succeeds { result.value() * weight(extra_below) == long.value() }
+  claim if fails :too_fine { long.value() % weight(extra_below) != 0 }
+  claim if fails :too_large {
+    not has_room_for(long.value() / weight(extra_below), wide_top)
+  }
+
+  proof lower_is_small(long.row, extra_below)
+  proof higher_is_whole(long.row, long_top + 1)
+  if long.row[..extra_below].any(digit => digit != 0) { fail :too_fine }
 
   var row: Row<wide_top> = [0; wide_top + 1]
-  row[..wide_top].copy_from(digits[extra_below..level_with_top])
-  row[wide_top] = top_limb_of(digits)
+  row[..wide_top].copy_from(long.row[extra_below..level_with_top])
+  row[wide_top] = top_limb_of(long)
+  proof row_moves_down(long.row, row, wide_top)
   Limbs { row, pending: 0 }
 }
 
 // Gathers the highest digits into the one limb that a wide row has for them.
-fn top_limb_of(digits: Row<long_top>) -> Int fails DoesNotFit {
-  var high = digits[long_top]
+fn top_limb_of(long: Limbs<long_top>) -> Int fails DoesNotFit {
+  proved require is_settled(long.row)
+  claim if succeeds {
+    is_within(result, max_top)
+      and value_below(long.row, level_with_top) + result * weight(level_with_top) == long.value()
+  } else {
+    fails :too_large and not has_room_for(long.value() / weight(extra_below), wide_top)
+  }
+
+  var high = long.row[long_top]
   for at in reverse level_with_top..long_top {
-    higher = i128(high) * (1 << limb_bits) + digits[at]
+    invariant is_within(high, max_top)
+    invariant value_below(long.row, at) + high * weight(at) == long.value()
+
+    higher = i128(high) * (1 << limb_bits) + long.row[at]
+    proof next_weight(at)
+    proof high_part_decides(long.row, at, higher)
     if not -max_top <= higher <= max_top { fail :too_large }
     high = Int(higher)
   }

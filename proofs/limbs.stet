@@ -77,3 +77,56 @@ pub proof fn zeros_add_nothing<top>(digits: Row<top>, start: Int, end: Int) {
 
   if end > start { zeros_add_nothing(digits, start, end - 1) }
 }
+
+proof fn extra_bits_cancel(exact: Int, long: Int) {
+  require long == exact * (1 << (extra_below * limb_bits - doubles.units_shift))
+  claim long / weight(extra_below) == exact / (1 << doubles.units_shift)
+  claim (long % weight(extra_below) == 0) == (exact % (1 << doubles.units_shift) == 0)
+}
+
+proof fn higher_is_whole(long: Row<long_top>, end: Int) {
+  require extra_below <= end <= long_top + 1
+  claim (value_below(long, end) - value_below(long, extra_below)) % weight(extra_below) == 0
+
+  if end > extra_below {
+    higher_is_whole(long, end - 1)
+    shift_of_sum(limb_bits * (end - 1 - extra_below), limb_bits * extra_below)
+  }
+}
+
+proof fn row_moves_down(long: Row<long_top>, wide: Row<wide_top>, last: Int) {
+  require 0 <= last <= wide_top, every at in 0..last { wide[at] == long[extra_below + at] }
+  claim value_below(long, extra_below + last) + wide[last] * weight(extra_below + last)
+    == value_below(long, extra_below) + value_below(wide, last + 1) * weight(extra_below)
+
+  if last > 0 { row_moves_down(long, wide, last - 1) }
+  shift_of_sum(limb_bits * last, limb_bits * extra_below)
+}
+
+// Lower digits can't bring a number back into the room.
+proof fn high_part_decides(long: Row<long_top>, at: Int, high: Int) {
+  spec number = value_below(long, at) + high * weight(at)
+
+  require is_settled(long), level_with_top <= at <= long_top
+
+  claim is_within(high, max_top) or not has_room_for(number / weight(extra_below), wide_top)
+
+  lower_is_small(long, at)
+  shift_of_sum(limb_bits * wide_top, limb_bits * extra_below)
+  prove weight(at) >= weight(level_with_top)
+  if high > max_top { mul_monotonic(max_top + 1, high, weight(at)) }
+  if high < -max_top { mul_monotonic(high, -max_top - 1, weight(at)) }
+  prove is_within(high, max_top) or number.abs() >= max_top * weight(wide_top) * weight(extra_below)
+}
+
+// A limb's spare bits are all that waiting carries can add.
+pub proof fn lower_is_bounded(plain: PlainLimbs, end: Int) {
+  require 0 <= end <= plain_top
+  claim is_within(value_below(plain.row, end), (1 << 32) * weight(end))
+
+  if end > 0 {
+    lower_is_bounded(plain, end - 1)
+    next_weight(end - 1)
+    mul_monotonic(plain.row[end - 1].abs(), 1 << 63, weight(end - 1))
+  }
+}
