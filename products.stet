@@ -102,7 +102,9 @@ pub type WideAccumulator {
   kind: Kind,
 }
 
-spec fn WideAccumulator.held(self) -> Held { Held { units: @fine_units.value(), kind: @kind } }
+internal spec fn WideAccumulator.held(self) -> Held {
+  Held { units: @fine_units.value(), kind: @kind }
+}
 
 // Either kind of accumulator. A wide one can hold all that either does.
 trait ExactSum { widened(self) -> WideAccumulator uses nothing }

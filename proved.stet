@@ -4,7 +4,7 @@ part proofs/proved
 
 import ./doubles { magnitude_in, units_in, units_in_finite }
 import ./exact_sum {
-  Accumulator, Sign, UnequalLengths, WideAccumulator, accumulate, accumulate_by,
+  Accumulator, DoesNotFit, Sign, UnequalLengths, WideAccumulator, accumulate, accumulate_by,
   accumulate_products, accumulate_products_by, is_sum_of, is_sum_of_products, is_wide_total_of, sum,
 }
 import ./held { Held, paired }
@@ -174,6 +174,40 @@ pub fn sign_of_leak(capacities: [F64], before: [F64], after: [F64], fluxes: [F64
   proof finite_products(capacities, before)
   proof finite_products(capacities, after)
   budget.sign()
+}
+
+// So does one with constants in it, unless it's refused. They never make a leak or hide one.
+pub fn sign_of_leak_with_constants(
+  volumes: [F64],
+  warming: [F64],
+  capacity: F64,
+  fluxes: [F64],
+  step: F64,
+) -> Sign fails UnequalLengths | DoesNotFit {
+  require volumes.size == warming.size, capacity.is_finite(), step.is_finite()
+  require are_finite(volumes), are_finite(warming), are_finite(fluxes)
+
+  spec leak = heat_in(volumes, warming) * units_in_finite(capacity)
+    - fluxes.sum(flux => units_in_finite(flux)) * (1 << 1074) * units_in_finite(step)
+  claim if succeeds {
+    result == if leak < 0 { :negative } else if leak > 0 { :positive } else { :zero }
+  }
+
+  var budget = accumulate_products(volumes, warming).multiplied_by(capacity)
+  budget.subtract(accumulate(fluxes).multiplied_by(step))
+  proof finite_products(volumes, warming)
+  budget.sign()
+}
+
+// A sum times 1 is the same, and times -1 is its opposite. Within the room, neither is refused.
+pub fn same_or_opposite(original: WideAccumulator, is_opposite: Bool) -> WideAccumulator
+    fails DoesNotFit {
+  spec expected = if is_opposite { original.held().negated() } else { original.held() }
+  claim if limbs.has_room_for(original.held().units, limbs.wide_top) { succeeds }
+  claim if succeeds { result.held().kind == expected.kind }
+  claim if succeeds and expected.kind == :finite { result.held().units == expected.units }
+
+  if is_opposite { original.multiplied_by(-1.0) } else { original.multiplied_by(1.0) }
 }
 
 // With finite values and finite positive weights, a mean never lies outside its values.
