@@ -32,7 +32,7 @@
     multiplies no sums pays nothing for that.
 12. Multiplying a sum by a double gives the true multiple, and leaves the sum as it was. It fails
     only if that multiple has a bit below 2^-2148 or is past the room, so never for a plain sum.
-13. A sum times 1 is an equal sum, and times -1 is its opposite.
+13. A sum that's within its room, times 1, is an equal sum, and times -1 is its opposite.
 14. Multiplying allocates nothing, and a million multiplications take a few seconds at most.
 
 ## Other rules

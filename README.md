@@ -79,8 +79,46 @@ to combine the two kinds, merge into the wide one.
 
 If two lists have different lengths, the call fails with `UnequalLengths`, and adds nothing.
 
-Only a product of two factors is exact. A third must be multiplied in beforehand, as in
-`add_product(density * volume, temperature)`, and that multiplication rounds.
+A product has two factors. A third is exact too if it's the same for the whole sum: multiply the sum
+by it, as below. One that differs from cell to cell rounds if you multiply it in beforehand, as in
+`add_product(density * volume, temperature)`. To keep it exact, multiply that cell's own sum by it
+and merge the result, which takes about a microsecond.
+
+## Multiplying a sum by a constant
+`.multiplied_by(factor)` returns a sum of either kind times a double, with no rounding. The result
+is a `WideAccumulator` like any other, and the original doesn't change.
+
+```stet
+import ocean/exact_sum
+
+const density = 1025.0
+const specific_heat = 4000.0
+const time_step = 1e6
+
+fn main() {
+  volumes = [4e15, 3e15]
+  var warming = exact_sum.accumulate_products(volumes, [12.75, 4.75])
+  warming.subtract(exact_sum.accumulate_products(volumes, [12.5, 4.75]))
+
+  // The heat capacity of a cubic metre is two factors. Multiplying them first could round.
+  var budget = warming.multiplied_by(density).multiplied_by(specific_heat)
+  Console.print("{budget.total()}")  // This prints 4.1e+21.
+
+  // The inflow is each area times its flux, times the time step.
+  inflow = exact_sum.accumulate_products([5e13], [82.0]).multiplied_by(time_step)
+  budget.subtract(inflow)
+  Console.print("{budget.sign()}")  // This prints zero.
+}
+```
+
+A sum has a fixed size, so not every multiple can be held. One that can't is never rounded. The call
+fails with `DoesNotFit`, which is one of:
+- `:too_fine`, if the multiple has a bit below 2^-2148 (about 1e-647).
+- `:too_large`, if it's past the room of 2^89 times the largest product (about 2e643).
+
+An `Accumulator`'s `multiplied_by` can't fail. Nor can a sum of products times eight constants in a
+row, if every factor is zero or from 1e-40 to 1e40 in size. Nearer the limits, the order of the
+constants can decide whether a step is refused, but it never changes an answer.
 
 ## Infinities, NaN and zero
 1. If any value is NaN, or there are infinities of both signs, the total is NaN.
@@ -90,7 +128,9 @@ Only a product of two factors is exact. A third must be multiplied in beforehand
 
 A product is NaN if either factor is NaN, or if it's zero times an infinity. Otherwise an infinite
 factor makes it an infinity, signed as in multiplication. It then counts as a value in those rules.
-A product of finite factors never counts as an infinity.
+A product of finite factors never counts as an infinity. `multiplied_by` follows the same rule, with
+the unrounded sum as one factor: it's zero only if it's exactly zero, and infinite only if an
+infinity went into it.
 
 So leave out land cells that are marked with NaN, or give 0 for them in `accumulate_by`. In a
 product, a capacity of zero doesn't hide a temperature that's NaN.
@@ -135,7 +175,8 @@ bench/unusual.stet times those, and tiny sums. With NaNs all through a run, it's
 
 A product takes about 8 ns on one core, and a total or a quotient of products about half a
 microsecond. For the model above, on four cores, the heat takes about 0.4 s by exact products, and
-the mean temperatures of all its columns about 1 s.
+the mean temperatures of all its columns about 1 s. Multiplying a sum takes about a microsecond, or
+up to two if its bits fill the row.
 
 ## How it works
 Every finite double is a whole multiple of 2^-1074. An accumulator holds that whole number in 67
@@ -154,11 +195,14 @@ is cut into shares for the threads, and a share into strips, which are read side
 A product is a whole multiple of 2^-2148, so a wide accumulator has 133 limbs. The two significands
 are multiplied as integers, and go straight into them (products.stet). To divide, it searches the
 doubles near a guess, comparing the dividend exactly with the divisor times each midpoint
-(quotient.stet). Its total is its quotient by 1.
+(quotient.stet). Its total is its quotient by 1. To multiply a sum, each limb times the factor's
+significand goes into a row of 201 limbs on the stack, which is then cut back to 133 if that loses
+nothing (multiples.stet).
 
 The limbs have room for 2^75 times the largest double, and wide ones for 2^89 times the largest
-product. Only merging a sum with its own copy over and over can pass that. It's checked whenever
-carries are settled, and a sum that's too large panics.
+product. Only merging a sum with its own copy over and over, or adding to one that was multiplied
+nearly that far, can pass that. It's checked whenever carries are settled, and a sum that's too
+large panics.
 
 ## What's proved
 - `sum` returns the true sum of its values, rounded to the nearest double with ties to even.
@@ -180,11 +224,16 @@ carries are settled, and a sum that's too large panics.
 - `divided_by` returns the true quotient, rounded to the nearest double with ties to even, and
   follows the rules above. With finite values and finite positive weights, a mean never lies outside
   its values.
+- `multiplied_by` returns the true multiple, and follows the rules above. It fails only if both
+  factors are finite, and the multiple has a bit below 2^-2148 or is past the room. An
+  `Accumulator`'s multiple always fits.
+- A sum that's within the room, times 1, is the same sum, and times -1 is its opposite. A budget of
+  finite numbers with a heat capacity and a time step has its true leak's sign, unless it's refused.
 - No bin, and no limb of the row, overflows. A window's lower limb wraps by design, and the block's
   sum is still exact.
-- The methods that add, `merge`, `subtract`, `total`, `sign`, `divided_by` and a thread's share
-  always end, and can only panic at the size check above. The compiler checks that they never
-  allocate.
+- The methods that add, `merge`, `subtract`, `total`, `sign`, `divided_by`, `multiplied_by` and a
+  thread's share always end, and can only panic at the size check above. The compiler checks that
+  they never allocate.
 - Settling carries never trips that check while the row is within the room above.
 - No arithmetic or index anywhere in the package can panic.
 
@@ -202,9 +251,10 @@ are in proved.stet.
   what the source says.
 - They rest on a few short definitions: what a double's bits stand for (`units_in`, doubles.stet),
   which double is nearest (`is_nearest`, rounding.stet, and `is_nearest_ratio`, quotient.stet), the
-  rules for infinities and NaN (those named `…_by_the_rule`, kind.stet), and those for signs and
-  division (`sign_of` and `is_quotient_of`, means.stet). Tests compare totals and quotients with a
-  big-integer model that uses none of them.
+  rules for infinities and NaN (those named `…_by_the_rule`, kind.stet), those for signs and
+  division (`sign_of` and `is_quotient_of`, means.stet), and that for multiples (`is_multiple_of`,
+  products.stet). Tests compare totals, quotients and multiples with a big-integer model that uses
+  none of them.
 
 ### Proving it for your own function
 `is_sum_of(total, values)` says that a total is the true sum of the values, rounded by the rules
@@ -242,16 +292,20 @@ fn main() {
 - That those six allocate nothing for each value or pair. A call that's shared among threads
   allocates a list for the shares' sums.
 - That a sum which is too large does panic.
+- That `multiplied_by` refuses a multiple that's too large, and doesn't panic at the size check
+  while it works one out. That eight constants from 1e-40 to 1e40 always fit is only tested too.
 - That ordinary values fit a window, and so take the fast way, and that a quotient's first guess is
   close. The answers are proved either way.
 - Real threads and vectors. test/every_call.py runs every call on 1, 2, 4 and 7 threads, and on 3
   without AVX-512, with values that go through windows, through bins and one at a time. It compares
   every bit that's held with Python's integers, unless the total is infinite or NaN.
-  test/every_product.py compares the totals, signs and quotients of products with Python's too.
+  test/every_product.py compares the totals, signs, quotients and multiples of products with
+  Python's too.
 - The examples on this page, which test/as_a_caller.sh proves and runs from another program.
 - Speed. test/hundred_million.sh runs the demo at full size on 1, 2, 3, 4 and 7 threads, and without
   AVX-512. It expects the total that Python's `math.fsum` gives, within two seconds.
   test/slow_ways.sh expects 20 ns at most for a value that fits no window, and that rows which are
   just long enough for bins don't take much longer than shorter ones. test/many_products.sh adds a
   hundred million products by each call, on 1, 2, 4 and 7 threads, and expects one thread to take
-  two seconds at most. Nothing checks the other times on this page.
+  two seconds at most. test/many_multiples.sh multiplies a million sums on one thread, and expects
+  four seconds at most. Nothing checks the other times on this page.

@@ -403,3 +403,14 @@ test "multiplying allocates nothing, even when it's refused" {
 
   expect allocated == 0
 }
+
+// These have the lowest last bit, and about the largest size, of any from 1e-40 to 1e40.
+test "a product times eight constants of any physical size fits, as README.md says" {
+  factor = F64.from_bits(each(1e-40, 1e40).bits() | 1)
+  var multiple = products_of([(factor, factor)])
+  for _ in 0..8 {
+    next = multiple.multiplied_by(factor)
+    expect next.divided_by(multiple) == factor
+    multiple = next
+  }
+}
