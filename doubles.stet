@@ -88,7 +88,6 @@ pub proof fn units_are_bounded(value: F64) {
     prove units_in_finite(value).abs() == significand_of(value) * (1 << position)
     shift_of_sum(position, max_position - position)
     mul_monotonic(1, 1 << (max_position - position), 1 << position)
-    mul_monotonic(significand_of(value), 1 << significand_bits, 1 << position)
   }
 }
 

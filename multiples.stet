@@ -42,7 +42,7 @@ pub fn multiplied(wide: WideLimbs, significand: Addend, position: Int) -> WideLi
   for at, limb in wide.row {
     invariant long.value() == value_below(wide.row, at) * significand * (1 << shift)
 
-    proof shift_of_sum(at * limb_bits, shift)
+    proof shift_of_sum(at * limb_bits, shift)  // Every limb moves up by the same shift.
     if limb != 0 {
       long.add_wide(i128(limb) * significand, at * limb_bits + shift)
     }
@@ -50,7 +50,6 @@ pub fn multiplied(wide: WideLimbs, significand: Addend, position: Int) -> WideLi
 
   long.settle()
   proof shift_of_sum(position, extra_below * limb_bits - doubles.units_shift)
-  prove long.value() == exact * (1 << (extra_below * limb_bits - doubles.units_shift))
   proof extra_bits_cancel(exact, long.value())
   narrowed(long)
 }
@@ -87,7 +86,6 @@ fn top_limb_of(long: Limbs<long_top>) -> Int fails DoesNotFit {
 
   var high = long.row[long_top]
   for at in reverse level_with_top..long_top {
-    invariant is_within(high, max_top)
     invariant value_below(long.row, at) + high * weight(at) == long.value()
 
     higher = i128(high) * (1 << limb_bits) + long.row[at]

@@ -112,7 +112,6 @@ proof fn high_part_decides(long: Row<long_top>, at: Int, high: Int) {
   claim is_within(high, max_top) or not has_room_for(number / weight(extra_below), wide_top)
 
   lower_is_small(long, at)
-  shift_of_sum(limb_bits * wide_top, limb_bits * extra_below)
   prove weight(at) >= weight(level_with_top)
   if high > max_top { mul_monotonic(max_top + 1, high, weight(at)) }
   if high < -max_top { mul_monotonic(high, -max_top - 1, weight(at)) }
