@@ -301,7 +301,8 @@ fn main() {
   every bit that's held with Python's integers, unless the total is infinite or NaN.
   test/every_product.py compares the totals, signs, quotients and multiples of products with
   Python's too.
-- The examples on this page, which test/as_a_caller.sh proves and runs from another program.
+- The examples on this page, which slow/as_a_caller.sh proves and runs from another program. It
+  takes over a minute, so run it by hand, from this folder.
 - Speed. test/hundred_million.sh runs the demo at full size on 1, 2, 3, 4 and 7 threads, and without
   AVX-512. It expects the total that Python's `math.fsum` gives, within two seconds.
   test/slow_ways.sh expects 20 ns at most for a value that fits no window, and that rows which are
