@@ -205,43 +205,39 @@ nearly that far, can pass that. It's checked whenever carries are settled, and a
 large panics.
 
 ## What's proved
-- `sum` returns the true sum of its values, rounded to the nearest double with ties to even.
-  `accumulate` and `accumulate_by` hold that sum exactly. So shares, strips and blocks take each
-  value once, and windows and bins lose nothing, subnormals included.
-- `add`, `add_all`, `merge` and `subtract` change what an accumulator holds by exactly the right
-  amount, and `total` rounds that in the same way.
-- The same is true of `sum_products`, `accumulate_products`, `accumulate_products_by` and a
-  `WideAccumulator`'s methods, with each product kept whole. A call that takes two lists fails just
-  when their lengths differ, and `add_products` then changes nothing.
-- Infinities, NaN and zero follow the rules above, through all of those calls. Subtracting an
-  `Accumulator` is the same as adding the negation of each of its values.
-- Only one double fits those rules, so a total isn't changed by sharing, or by the order of values,
-  pairs or factors. Plain values total the same in either kind of accumulator.
+- `sum` and `sum_products` return the true sum, rounded to the nearest double with ties to even.
+  The four `accumulate` calls hold that sum exactly, with no subnormal or bit of a product lost.
+- In either kind of accumulator, adding, merging and subtracting change the sum by exactly the right
+  amount, and `total` rounds it in the same way.
+- A call that takes two lists fails just when their lengths differ, and `add_products` then changes
+  nothing.
+- Infinities, NaN and zero follow the rules above, in every call. Subtracting an `Accumulator` is
+  the same as adding the negation of each of its values.
+- A total isn't changed by the order of values, pairs or factors, or by how they're shared among
+  threads. Plain values total the same in either kind of accumulator.
 - If you subtract one `Accumulator` of finite values from another, the same values in another order
   give +0, and sums that differ at all never give zero.
-- `sign` is that of the true sum, so a budget of finite products and fluxes is `:zero` only if
-  nothing leaked.
-- `divided_by` returns the true quotient, rounded to the nearest double with ties to even, and
-  follows the rules above. With finite values and finite positive weights, a mean never lies outside
-  its values.
-- `multiplied_by` returns the true multiple, and follows the rules above. It fails only if both
-  factors are finite, and the multiple has a bit below 2^-2148 or is past the room. An
-  `Accumulator`'s multiple always fits.
-- A sum that's within the room, times 1, is the same sum, and times -1 is its opposite. A budget of
-  finite numbers with a heat capacity and a time step has its true leak's sign, unless it's refused.
-- No bin, and no limb of the row, overflows. A window's lower limb wraps by design, and the block's
-  sum is still exact.
-- The methods that add, `merge`, `subtract`, `total`, `sign`, `divided_by`, `multiplied_by` and a
-  thread's share always end, and can only panic at the size check above. The compiler checks that
-  they never allocate.
-- Settling carries never trips that check while the row is within the room above.
-- No arithmetic or index anywhere in the package can panic.
+- `sign` is that of the true sum. So a budget of finite products and fluxes is `:zero` just when
+  nothing leaked, even if you multiplied its sums by a finite heat capacity and time step.
+- `divided_by` returns the true quotient, rounded to the nearest double with ties to even. With
+  finite values and finite positive weights, a mean never lies outside its values.
+- `multiplied_by` returns the true multiple, or fails. It fails only if both factors are finite, and
+  the multiple has a bit below 2^-2148 or is past the room. It never fails for an `Accumulator`.
+- A sum that's within its room, times 1, is the same sum, and times -1 is its opposite.
+- No overflow spoils a sum, and no arithmetic or index in the package can panic.
+- An accumulator's methods always end, and their only panic is the one for a sum that's too large.
+  The compiler checks that they never allocate.
+
+A sum's *room* is 2^75 times the largest double, or in a `WideAccumulator`, 2^89 times the largest
+product.
 
 Each call's claims are in exact_sum.stet, products.stet or means.stet, and those about several calls
 are in proved.stet.
 
 ### Where the proofs stop
-- What they say of a total is about calls that return. The size check is made at run time.
+- What they say of an answer is about calls that return. A sum that stays within its room should
+  never panic. That's proved for settling carries, which is where the size is checked, but is only
+  tested for a whole call, such as `merge` or `multiplied_by`.
 - Stet treats all NaNs as one, so they don't say which NaN a total is. The code always returns the
   standard one, but only a caller in another language could see that, and no test does.
 - `accumulate_by` is proved for the functions that this project gives it, one of which reads any
@@ -287,13 +283,14 @@ fn main() {
 ```
 
 ## What's only tested
-- That the six calls which use all cores return, and that those which take your function only ask it
-  for indexes below the count. Both are proved for a thread's share, but not for the code around it.
+- That `sum`, `sum_products` and the four `accumulate` calls return, and that they only ask your
+  function for indexes below the count. The proofs of that cover one thread's work, but not the code
+  that shares the work out.
 - That those six allocate nothing for each value or pair. A call that's shared among threads
   allocates a list for the shares' sums.
-- That a sum which is too large does panic.
-- That `multiplied_by` refuses a multiple that's too large, and doesn't panic at the size check
-  while it works one out. That eight constants from 1e-40 to 1e40 always fit is only tested too.
+- That a sum which is too large to hold makes `multiplied_by` fail, and other calls panic. It's
+  proved that none of them returns a wrong answer instead.
+- That a sum of products times eight constants fits, if every factor is from 1e-40 to 1e40 in size.
 - That ordinary values fit a window, and so take the fast way, and that a quotient's first guess is
   close. The answers are proved either way.
 - Real threads and vectors. test/every_call.py runs every call on 1, 2, 4 and 7 threads, and on 3
