@@ -60,3 +60,41 @@ All of it ran in separate programs that import the package.
   either kind of sum. A million multiples or quotients took under 0.8 s, at each sign and size tried.
 - README.md's examples, which print what they say, and the demo with 1, 2 and a hundred million
   cells and with bad arguments.
+
+## 2027-01-07, at d19a285
+This looked where the review above didn't. I found no new bug, and no wrong answer.
+
+### The bug above is still there
+Its program fails to be released with the same error. Whoever fixes it should also know that:
+- It stops `stet release` with `--thorough`, `--js` or `--lib c` too, and stops a caller that merges
+  a plain sum into a `WideAccumulator`.
+- The package's own `stet release` and `stet publish` pass, and so do releases of the demo and the
+  benchmark. So none of those would show whether it's fixed.
+- It seems to be only a `WideAccumulator`'s `merge` and `subtract`. I released 48 callers that use
+  the other calls: each alone, all together, and in random sets.
+
+### For the owner to decide
+Neither breaks a rule in SPEC.md, README.md or NOTES.md.
+- **An unrounded sum can't be saved or sent.** A record with an `Accumulator` in it is refused as
+  JSON, and no call gives either kind's bits. A model that restarts from a checkpoint, or runs on
+  several machines, would likely save `total()`, and so bring rounding back into its budget.
+- **Each caller has to prove the package's claims again.** `stet publish` passes, but warns
+  (`not-assumed`) that importers can't assume them. With no cache, a caller with one `is_sum_of`
+  claim took about a minute to release.
+
+### What I tried
+- Other builds of a caller: `--dev`, `--debug`, `--min`, Wasm and JavaScript. On the inputs of
+  test/every_call.py and test/every_product.py, all agreed with Python's integers. Builds for ARM, a
+  Mac and Windows couldn't be made here, so they're untried.
+- A C host that calls the package through a wrapper, with subnormals flushed to zero and in each
+  rounding mode. Totals, quotients and multiples kept their bits, and a NaN was the standard one.
+- Sums in constants, a Map, a `Frozen`, `parallel.fold` and `parallel.reduce`, one that three tasks
+  merge into, and 64 tasks that each sum a long list. A caller's function that panics, or runs out of
+  its CPU limit, stops that call, and the next one is right.
+- Callers' own claims, with a land mask, records, a repeated area and a list of wet cells. Seven true
+  ones were proved, and three false ones were refused.
+- 90,000 quotients built on a tie or 2^-2148 off it, with divisors that span most of the row, and
+  200,000 runs of eight constants near 1e-40 and 1e40. All were right, and none was refused.
+- Times for 2^27 cells on one core, in 17 patterns and by 8 ways of adding. They had land marked by
+  NaN, 1e20 or 9.97e36, subnormals, random bits and blocks that keep missing their window. Most took
+  under 2 s. The slowest, at 3.5 s, was products with half of the cells NaN at random.
