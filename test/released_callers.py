@@ -2,6 +2,7 @@
 # Runs and releases separate programs that import the package. A caller's release proves the
 # package's generic code again, so it can fail even though the package's own release passes.
 import os
+import re
 import subprocess
 import sys
 import tempfile
@@ -50,6 +51,78 @@ def budgets():
     yield "a sum that's past its room", program(huge), [], panic
 
 
+# A use of each public call, and what it prints. A call that takes either kind of sum has one for
+# each kind. One that takes a function is given both a short run and one that threads share.
+CALLS = {
+    "sum": (shown("exact_sum.sum([1e100, 1.0, -1e100])"), ["1"]),
+    "accumulate": (shown(f"{PLAIN}.total()"), ["1.25"]),
+    "accumulate_by": (
+        shown(*(f"exact_sum.accumulate_by({n}, i => F64(i)).total()" for n in [4, 300_000])),
+        ["6", "44999850000"],
+    ),
+    "Accumulator.new": (edited("exact_sum.Accumulator.new()", "add(2.0)"), ["2"]),
+    "Accumulator.add": (edited(PLAIN, "add(2.0)"), ["3.25"]),
+    "Accumulator.add_all": (edited(PLAIN, "add_all([2.0, 3.0])"), ["6.25"]),
+    "Accumulator.merge": (edited(PLAIN, f"merge({PLAIN})"), ["2.5"]),
+    "Accumulator.subtract": (edited(PLAIN, f"subtract({PLAIN})"), ["0"]),
+    "Accumulator.total": (shown("exact_sum.Accumulator.new().total()"), ["0"]),
+    "Accumulator.sign": (shown(f"{PLAIN}.sign()"), ["positive"]),
+    "Accumulator.divided_by<Accumulator>": (shown(f"{PLAIN}.divided_by({PLAIN})"), ["1"]),
+    "Accumulator.divided_by<WideAccumulator>": (
+        shown(f"{PLAIN}.divided_by({WIDE})"),
+        ["0.20833333333333334"],
+    ),
+    "Accumulator.multiplied_by": (shown(f"{PLAIN}.multiplied_by(3.0).total()"), ["3.75"]),
+    "sum_products": (shown("exact_sum.sum_products([2.0, 1.0], [3.0, 0.5])"), ["6.5"]),
+    "accumulate_products": (shown(f"{WIDE}.total()"), ["6"]),
+    "accumulate_products_by": (
+        shown(
+            "exact_sum.accumulate_products_by(4, i => (F64(i), 2.0)).total()",
+            "exact_sum.accumulate_products_by(300_000, i => (F64(i), 2.0)).total()",
+        ),
+        ["12", "89999700000"],
+    ),
+    "WideAccumulator.new": (edited("exact_sum.WideAccumulator.new()", "add(2.0)"), ["2"]),
+    "WideAccumulator.add_product": (edited(WIDE, "add_product(3.0, 0.5)"), ["7.5"]),
+    "WideAccumulator.add_products": (edited(WIDE, "add_products([3.0], [0.5])"), ["7.5"]),
+    "WideAccumulator.add": (edited(WIDE, "add(2.0)"), ["8"]),
+    "WideAccumulator.add_all": (edited(WIDE, "add_all([2.0, 3.0])"), ["11"]),
+    "WideAccumulator.merge<Accumulator>": (edited(WIDE, f"merge({PLAIN})"), ["7.25"]),
+    "WideAccumulator.merge<WideAccumulator>": (edited(WIDE, f"merge({WIDE})"), ["12"]),
+    "WideAccumulator.subtract<Accumulator>": (edited(WIDE, f"subtract({PLAIN})"), ["4.75"]),
+    "WideAccumulator.subtract<WideAccumulator>": (edited(WIDE, f"subtract({WIDE})"), ["0"]),
+    "WideAccumulator.total": (shown("exact_sum.WideAccumulator.new().total()"), ["0"]),
+    "WideAccumulator.sign": (shown(f"{WIDE}.sign()"), ["positive"]),
+    "WideAccumulator.divided_by<Accumulator>": (shown(f"{WIDE}.divided_by({PLAIN})"), ["4.8"]),
+    "WideAccumulator.divided_by<WideAccumulator>": (shown(f"{WIDE}.divided_by({WIDE})"), ["1"]),
+    "WideAccumulator.multiplied_by": (shown(f"{WIDE}.multiplied_by(0.5).total()"), ["3"]),
+}
+
+
+def public_calls():
+    """Yields the name that each call which the package offers today should have in CALLS."""
+    listing = subprocess.check_output(
+        ["stet", "doc", "exact_sum.stet", "--quiet"], cwd=PACKAGE, text=True
+    )
+    kinds = re.findall(r"^pub (\w+) is ExactSum", listing, re.M)
+    for name, mark in re.findall(r"^pub fn ([\w.]+)([(<])", listing, re.M):
+        yield from [f"{name}<{kind}>" for kind in kinds] if mark == "<" else [name]
+
+
+def every_call():
+    """Yields a program for each public call alone, and one for all of them together."""
+    if unmatched := set(public_calls()) ^ set(CALLS):
+        sys.exit(f"CALLS and the package's public calls differ in: {', '.join(sorted(unmatched))}")
+
+    together, all_printed = [], []
+    for at, (name, (statements, printed)) in enumerate(CALLS.items()):
+        yield name, program(statements), printed
+        together += [statement.replace("held", f"held_{at}") for statement in statements]
+        all_printed += printed
+
+    yield "every call together", program(together), all_printed
+
+
 def run(*command):
     return subprocess.run(command, capture_output=True, text=True)
 
@@ -78,7 +151,7 @@ with tempfile.TemporaryDirectory() as folder:
     subprocess.run(["stet", "add", PACKAGE, "ocean/exact_sum"], check=True)
 
     failed = []
-    for name, *case in budgets():
+    for name, *case in [*budgets(), *every_call()]:
         problem = problem_with(*case)
         print(f"{name}: {problem or 'agrees'}")
         if problem:
