@@ -107,6 +107,10 @@ internal spec fn WideAccumulator.held(self) -> Held {
 }
 
 // Either kind of accumulator. A wide one can hold all that either does.
+//
+// A call that takes either kind should widen it, and leave the limbs to a function that isn't
+// generic. A caller's release proves generic code again, along with the generic code that it calls,
+// such as Limbs' methods, and there it can't show that the limbs don't overflow.
 trait ExactSum { widened(self) -> WideAccumulator uses nothing }
 
 pub WideAccumulator is ExactSum {
@@ -205,9 +209,7 @@ pub fn WideAccumulator.merge<Sum: ExactSum>(edit self, other: Sum) {
   claim never panics except [limbs.out_of_range]
   claim terminates
 
-  wide = other.widened()
-  @fine_units.merge(wide.fine_units)
-  @kind = kind_of_sum(@kind, wide.kind)
+  @merge_wide(other.widened())
 }
 
 // Takes away all that an Accumulator or a WideAccumulator holds, with no rounding.
@@ -218,9 +220,22 @@ pub fn WideAccumulator.subtract<Sum: ExactSum>(edit self, other: Sum) {
   claim terminates
 
   var negated = other.widened()
-  negated.fine_units.negate()
-  negated.kind = kind_of_negation(negated.kind)
-  @merge(negated)
+  negated.negate()
+  @merge_wide(negated)
+}
+
+fn WideAccumulator.merge_wide(edit self, other: WideAccumulator) {
+  claim @held() == (old self).held().plus(other.held())
+
+  @fine_units.merge(other.fine_units)
+  @kind = kind_of_sum(@kind, other.kind)
+}
+
+fn WideAccumulator.negate(edit self) {
+  claim @held() == (old self).held().negated()
+
+  @fine_units.negate()
+  @kind = kind_of_negation(@kind)
 }
 
 // Why a multiple can't be held exactly: it's `:too_large` or `:too_fine`.
