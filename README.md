@@ -298,8 +298,13 @@ fn main() {
   every bit that's held with Python's integers, unless the total is infinite or NaN.
   test/every_product.py compares the totals, signs, quotients and multiples of products with
   Python's too.
-- The examples on this page, which slow/as_a_caller.sh proves and runs from another program. It
-  takes over a minute, so run it by hand, from this folder.
+- That a program which imports the package can be released. test/released_callers.py releases one
+  for each public call and one for them all, and compares what each prints when it's run and once
+  it's released. It only makes native programs. Its `stet add` takes about a minute if nothing is
+  cached.
+- The examples on this page. That script runs each one and compares what it prints, and releases it
+  without its claims. slow/as_a_caller.sh proves and releases them with their claims. It takes over
+  a minute, so run it by hand, from this folder.
 - Speed. test/hundred_million.sh runs the demo at full size on 1, 2, 3, 4 and 7 threads, and without
   AVX-512. It expects the total that Python's `math.fsum` gives, within two seconds.
   test/slow_ways.sh expects 20 ns at most for a value that fits no window, and that rows which are

@@ -1,5 +1,6 @@
 #!/bin/sh
-# Proves and runs each example in README.md from another program, which sees only what's public.
+# Proves, releases and runs each example in README.md, claims and all, from another program that
+# sees only what's public. test/released_callers.py does the quick part of this for every change.
 set -e
 
 package=$PWD
@@ -20,7 +21,8 @@ awk -v folder="$folder" '
 for example in "$folder"/example*; do
   cp "$example" src/main.stet
   stet prove
-  stet run > "$folder/printed"
+  stet release
+  out/main > "$folder/printed"
   sed -n 's/.*This prints \([^ ,]*[^ ,.]\).*/\1/p' "$example" | diff - "$folder/printed"
 done
 

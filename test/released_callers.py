@@ -123,18 +123,35 @@ def every_call():
     yield "every call together", program(together), all_printed
 
 
+def readme_examples():
+    """Yields each example in README.md, whose comments say what it prints."""
+    with open(f"{PACKAGE}/README.md") as readme:
+        examples = re.findall(r"^```stet\n(.*?)^```$", readme.read(), re.M | re.S)
+    if not examples:
+        sys.exit("README.md has no examples")
+
+    for number, source in enumerate(examples, 1):
+        printed = re.findall(r"This prints ([^\s,]*[^\s,.])", source)
+        yield f"README.md's example {number}", source, printed
+
+
 def run(*command):
     return subprocess.run(command, capture_output=True, text=True)
 
 
-def problem_with(source, printed, panic=""):
+def write_main(source):
     with open("src/main.stet", "w") as main:
         main.write(source)
 
+
+def problem_with(source, printed, panic=""):
+    # A release would prove the caller's own claims, which is left to slow/as_a_caller.sh.
+    write_main(re.sub(r"^ *(claim|spec) .*\n", "", source, flags=re.M))
     release = run("stet", "release")
     if release.returncode != 0:
         return f"it can't be released\n{release.stdout}{release.stderr}"
 
+    write_main(source)
     for command in [["stet", "run"], ["out/main"]]:
         ran = run(*command)
         has_right_end = ran.returncode == (101 if panic else 0) and panic in ran.stderr
@@ -151,7 +168,7 @@ with tempfile.TemporaryDirectory() as folder:
     subprocess.run(["stet", "add", PACKAGE, "ocean/exact_sum"], check=True)
 
     failed = []
-    for name, *case in [*budgets(), *every_call()]:
+    for name, *case in [*readme_examples(), *budgets(), *every_call()]:
         problem = problem_with(*case)
         print(f"{name}: {problem or 'agrees'}")
         if problem:
