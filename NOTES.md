@@ -1,10 +1,7 @@
 # Notes
 
 ## Open questions
-- Should every multiple of a finite sum be held, however large or fine? No sum of a fixed size can
-  do that, since each factor can add over 2,000 bits, and multiplying mustn't allocate. Rounding
-  would break rules 1 and 3, and a longer row would slow programs that multiply nothing and only
-  move the limit. So here a multiple that doesn't fit is refused (rule 12).
+None.
 
 ## Rules that must always hold
 1. The total is the true sum of the values and products, rounded once to the nearest double, with
@@ -32,6 +29,7 @@
     multiplies no sums pays nothing for that.
 12. Multiplying a sum by a double gives the true multiple, and leaves the sum as it was. It fails
     only if that multiple has a bit below 2^-2148 or is past the room, so never for a plain sum.
+    A multiple that doesn't fit is never rounded, whatever the sum's size.
 13. A sum that's within its room, times 1, is an equal sum, and times -1 is its opposite.
 14. Multiplying allocates nothing, and a million multiplications take a few seconds at most.
 

@@ -111,14 +111,41 @@ fn main() {
 }
 ```
 
+### When a multiple is refused
 A sum has a fixed size, so not every multiple can be held. One that can't is never rounded. The call
 fails with `DoesNotFit`, which is one of:
 - `:too_fine`, if the multiple has a bit below 2^-2148 (about 1e-647).
 - `:too_large`, if it's past the room of 2^89 times the largest product (about 2e643).
 
+**A sum of ordinary size, or a large one, can be refused as too fine.** That limit is on the sum's
+last digit, and not on its total. Every digit is kept, and each factor like 0.99 or 0.1 puts the
+last one about 16 powers of ten further down.
+- **A decay factor like 0.99 allows about 40 steps.** A sum of 4e15 × 12.3 is refused at step 41,
+  while it still totals 3.3e16.
+- **One tiny product can be enough,** such as the square of a tracer that has nearly died out. A sum
+  of 2 × 2 and 1e-300 × 1e-300 totals 4, and is refused the first time that it's multiplied by 0.1.
+
 An `Accumulator`'s `multiplied_by` can't fail. Nor can a sum of products times eight constants in a
 row, if every factor is zero or from 1e-40 to 1e40 in size. Nearer the limits, the order of the
 constants can decide whether a step is refused, but it never changes an answer.
+
+To go on, total the sum and start a new one from that total. You can do that at every step, as here,
+or only after a refusal, which leaves the sum as it was. **It rounds once each time,** so a leak
+that's too small to show in that total is lost.
+
+```stet
+import ocean/exact_sum
+
+fn main() {
+  var tracer = exact_sum.accumulate_products([4e15], [12.3])
+  for _ in 0..1000 {
+    // The total is rounded. The new sum is a plain one, so its multiple is never refused.
+    tracer = exact_sum.accumulate([tracer.total()]).multiplied_by(0.99)
+  }
+
+  Console.print("{tracer.total()}")  // This prints 2124025372604.3662.
+}
+```
 
 ## Infinities, NaN and zero
 1. If any value is NaN, or there are infinities of both signs, the total is NaN.

@@ -329,6 +329,25 @@ test "a multiple that can't be held is refused, and never rounded" {
   expect products_of([(largest, largest)]).multiplied_by(each(1e30, -1e30)) fails :too_large
 }
 
+test "a large sum can decay by 0.99 forty times, and is then refused" {
+  var tracer = products_of([(4e15, 12.3)])
+  for _ in 0..40 { tracer = tracer.multiplied_by(0.99) }
+  expect tracer.total() == 3.291341052162827e16
+  expect tracer.multiplied_by(0.99) fails :too_fine
+}
+
+test "it can go on decaying if each step starts from its total" {
+  var tracer = products_of([(4e15, 12.3)])
+  for _ in 0..1000 { tracer = accumulate([tracer.total()]).multiplied_by(0.99) }
+  expect tracer.total() == 2124025372604.3662
+}
+
+test "one tiny product is enough to have a multiple refused" {
+  squares = products_of([(2.0, 2.0), (1e-300, 1e-300)])
+  expect squares.multiplied_by(0.1) fails :too_fine
+  expect squares.total() == 4.0
+}
+
 expect "{DoesNotFit.too_fine}" == "a multiple of an exact sum has a bit below 2^-2148"
 
 expect "{DoesNotFit.too_large}"
