@@ -147,6 +147,30 @@ fn main() {
 }
 ```
 
+## Checkpoints and other machines
+**An unrounded sum can't be saved, or sent to another machine.** Neither kind of accumulator can be
+written out, and a program that tries to save a record with one in it is refused.
+
+You can save its `total()`, but that loses all that doesn't fit in one double, which is whatever
+lies beyond about 16 digits. A sum of products that's too large or too small for any double comes
+back as an infinity or a zero. So rounding gets back into a budget, and its answer can depend on
+when the run was restarted, or on how the cells were shared among machines.
+
+```stet
+import ocean/exact_sum
+
+fn main() {
+  heat = exact_sum.accumulate([1e25, 7.0])
+  saved = heat.total()
+  Console.print("{saved}")  // This prints 1e+25.
+
+  // After a restart, the 7 is gone, and looks like a leak.
+  var change = exact_sum.accumulate([saved])
+  change.subtract(heat)
+  Console.print("{change.total()}")  // This prints -7.
+}
+```
+
 ## Infinities, NaN and zero
 1. If any value is NaN, or there are infinities of both signs, the total is NaN.
 2. Otherwise, if there's an infinity, the total is that infinity.
