@@ -32,6 +32,8 @@ None.
     A multiple that doesn't fit is never rounded, whatever the sum's size.
 13. A sum that's within its room, times 1, is an equal sum, and times -1 is its opposite.
 14. Multiplying allocates nothing, and a million multiplications take a few seconds at most.
+15. A program that uses any of the public calls, alone or together, can be released with no change
+    on its side, and then gives the same answers as when it's run.
 
 ## Other rules
 - A row of limbs has a fixed size, with room for 2^75 times the largest double, or in a
