@@ -1,5 +1,7 @@
 import random
+import runtime
 import sim
+import tasks
 import ./model
 import ./plain
 import ./samples { Mix }
@@ -30,6 +32,15 @@ test "subnormals and huge terms that cancel lose nothing" {
   expect total_of([largest, largest, smallest, -largest, -largest]) == smallest
   expect total_of([largest, largest, -largest]) == largest
   expect total_of([smallest, smallest, smallest]) == 1.5e-323
+}
+
+test "taking a total rounds nothing that's held" {
+  var accumulator = one_by_one([1e16, 1.0])
+  expect accumulator.total() == 1e16
+  accumulator.add(1.0)
+  expect accumulator.total() == 10000000000000002.0
+  accumulator.add(-1e16)
+  expect accumulator.total() == 2.0
 }
 
 test "a sum of zero is +0" {
@@ -118,6 +129,20 @@ test "subtracting finds a leak that neither total shows" {
   expect after.total() == -0.25
 }
 
+fn doubled(take accumulator: Accumulator, times: Size) -> Accumulator {
+  for _ in 0..times { accumulator.merge(copy accumulator) }
+  accumulator
+}
+
+test "a sum that's NaN still panics once its finite values are past the room" {
+  full = doubled(one_by_one([largest, F64.nan()]), 75)
+  expect full.total().is_nan()
+
+  sim.allow_panics(1)
+  expect tasks.isolated(() => doubled(full, 1)) fails tasks.StopReport { .. }
+  expect runtime.last_stop()?.message == "an exact sum is over 2^75 times the largest double"
+}
+
 fn all_at_once(values: [F64]) -> Accumulator {
   var accumulator = Accumulator.new()
   accumulator.add_all(values)
@@ -201,6 +226,11 @@ test "a run can go from windows to bins and back" {
 expect sum([]).bits() == 0
 expect sum([1e100, 1.0, -1e100]) == 1.0
 expect accumulate_by(100, i => F64(i + 1)).total() == 5050.0
+
+test "a count of 0 asks for no value" {
+  empty = accumulate_by(0, _ => panic("there are no values"))
+  expect empty.total().bits() == 0 and empty.sign() == :zero
+}
 
 test "a short sum agrees with the model, however it's given" (mix: Mix, count: u8, seed: Int) {
   values = samples.values(mix, count, seed)

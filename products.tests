@@ -152,6 +152,16 @@ test "plain values total what they do in an Accumulator" (values: List<F64>) {
   expect wide.total().bits() == sum(values).bits()
 }
 
+test "an infinity at the end of a list meets a sum's products, on either side of a batch" {
+  var values = List.filled(each(79, 80), 1.0)
+  values[values.size - 1] = -infinity
+  var finite = products_of([(2.0, 3.0)]), infinite = products_of([(2.0, infinity)])
+  finite.add_all(values)
+  infinite.add_all(values)
+  expect finite.total() == -infinity
+  expect infinite.total().is_nan()
+}
+
 type Call = add | add_all | add_product | merge | merge_plain | subtract | subtract_plain
 
 test "any calls in any order lose nothing" (calls: List<(Call, u8)>, mix: Mix, seed: Int) {
@@ -193,6 +203,11 @@ test "there's room for 2^89 of the largest product, and beyond that it panics" {
 
   sim.allow_panics(1)
   expect tasks.isolated(() => largest_product_doubled(sign, 90)) fails tasks.StopReport { .. }
+}
+
+test "a count of 0 asks for no pair" {
+  empty = accumulate_products_by(0, _ => panic("there are no pairs"))
+  expect empty.total().bits() == 0 and empty.sign() == :zero
 }
 
 test "lists of different lengths are refused, and nothing is added" {
@@ -262,6 +277,14 @@ test "three factors can come in any order" {
   var budget = products_of([(0.1, 0.2)]).multiplied_by(0.3)
   budget.subtract(products_of([(0.3, 0.2)]).multiplied_by(0.1))
   expect budget.sign() == :zero
+}
+
+test "each cell can have a third factor of its own" {
+  var budget = products_of([(0.1, 0.2)]).multiplied_by(0.3)
+  budget.merge(products_of([(0.7, 0.9)]).multiplied_by(1.1))
+  expect budget.total() == 0.6990000000000001
+  budget.add_products([-0.020000000000000004, -0.63], [0.3, 1.1])
+  expect budget.total() == -3.22519788653608e-17
 }
 
 test "a budget with a density, a specific heat and a time step balances" {
@@ -340,6 +363,25 @@ test "it can go on decaying if each step starts from its total" {
   var tracer = products_of([(4e15, 12.3)])
   for _ in 0..1000 { tracer = accumulate([tracer.total()]).multiplied_by(0.99) }
   expect tracer.total() == 2124025372604.3662
+}
+
+test "or if it only starts from its total when a step is refused" {
+  var tracer = products_of([(4e15, 12.3)]), refused = List<Int>()
+  for step in 1..=1000 {
+    tracer = tracer.multiplied_by(0.99) catch _ {
+      refused.push(step)
+      accumulate([tracer.total()]).multiplied_by(0.99)
+    }
+  }
+
+  expect refused == List.filled_by(24, at => 41 * (at + 1))
+  expect tracer.total() == 2124025372604.3665
+}
+
+test "near the limit, the order of the factors decides whether a step is refused" {
+  finest = products_of([(t, t)])
+  expect finest.multiplied_by(2.0).multiplied_by(0.5).divided_by(finest) == 1.0
+  expect finest.multiplied_by(0.5) fails :too_fine
 }
 
 test "one tiny product is enough to have a multiple refused" {
