@@ -7,9 +7,28 @@ import ./plain
 import ./samples { Mix }
 import ./tally { max_binned_run, min_long_run }
 
+// The tests of this module's parts can use what's declared here, so the helpers that they share
+// come first.
+
+type Pair = (F64, F64)
+
 const infinity = F64.infinity()
 const largest = F64.max_value()
 const smallest = 5e-324
+
+fn two_to(power: Int) -> F64 { 1.0.ldexp(power) }
+
+fn products_of(pairs: [Pair]) -> WideAccumulator {
+  var accumulator = WideAccumulator.new()
+  for (a, b) in pairs { accumulator.add_product(a, b) }
+  accumulator
+}
+
+// This compares every bit that's held, and not just the 53 that a total shows.
+fn holds_products_of(accumulator: WideAccumulator, pairs: [Pair]) -> Bool {
+  accumulator.kind == :finite
+    and model.number_in(accumulator.fine_units.row) == model.fine_units_in_all(pairs)
+}
 
 fn one_by_one(values: [F64]) -> Accumulator {
   var accumulator = Accumulator.new()

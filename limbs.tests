@@ -1,14 +1,11 @@
 import big { Integer }
 import sim
 import tasks
+import ./model
 
 const max_addend = (1 << 53) - 1
 
-fn Limbs.integer(self) -> Integer {
-  var total = Integer.from_int(0)
-  for at, limb in @row { total = total.add(Integer.from_int(limb).shl(32 * at)) }
-  total
-}
+fn Limbs.integer(self) -> Integer { model.number_in(@row) }
 
 fn repeated<top>(addend: Addend, shift: Shift<top>, times: Int) -> Limbs<top> {
   var limbs = Limbs<top>.zero()

@@ -1,24 +1,14 @@
 import ./model
 import ./samples { Mix }
 
-type Pair = (F64, F64)
-
-const infinity = F64.infinity()
-const largest = F64.max_value()
-const t = 5e-324
 const two_to_53 = 9007199254740992.0
 
-fn products_of(pairs: [Pair]) -> WideAccumulator {
-  var accumulator = WideAccumulator.new()
-  for (a, b) in pairs { accumulator.add_product(a, b) }
-  accumulator
-}
-
 test "a sum that's too small for any double still has a sign" {
-  expect products_of([(t, 0.5)]).sign() == :positive
-  expect products_of([(-t, t)]).sign() == :negative
+  expect products_of([(smallest, 0.5)]).sign() == :positive
+  expect products_of([(-smallest, smallest)]).sign() == :negative
   expect products_of([(-0.0, 5.0)]).sign() == :zero
-  expect products_of([(largest, largest), (-t, t), (-largest, largest)]).sign() == :negative
+  expect products_of([(largest, largest), (-smallest, smallest), (-largest, largest)]).sign()
+    == :negative
 }
 
 test "an infinity has its own sign, and NaN has none" {
@@ -30,8 +20,8 @@ test "an infinity has its own sign, and NaN has none" {
 test "a plain sum has a sign too" {
   expect Accumulator.new().sign() == :zero
   expect accumulate([-0.0, 1.0, -1.0]).sign() == :zero
-  expect accumulate([largest, -t, -largest]).sign() == :negative
-  expect accumulate(List.filled(100, t)).sign() == :positive
+  expect accumulate([largest, -smallest, -largest]).sign() == :negative
+  expect accumulate(List.filled(100, smallest)).sign() == :positive
   expect accumulate([-infinity, 1.0]).sign() == :negative
   expect accumulate([-infinity, infinity]).sign() == :nan
 }
@@ -45,26 +35,39 @@ test "a quotient is rounded once" {
   var tie = products_of([(3.0, two_to_53)])
   tie.add(3.0)
   expect tie.divided_by(accumulate([3.0])) == two_to_53
-  tie.add_product(t, t)
+  tie.add_product(smallest, smallest)
   expect tie.divided_by(accumulate([3.0])) == two_to_53 + 2.0
 }
 
 test "a sum that would total infinity or zero divides exactly" {
   expect products_of([(1e200, 1e200)]).divided_by(accumulate([1e200])) == 1e200
-  expect products_of([(t, t)]).divided_by(products_of([(t, 2.0 * t)])) == 0.5
+  expect products_of([(smallest, smallest)]).divided_by(products_of([(smallest, 2.0 * smallest)]))
+    == 0.5
   expect accumulate([largest, largest]).divided_by(accumulate([4.0])) == largest / 2.0
-  expect accumulate([t]).divided_by(products_of([(t, 0.25)])) == 4.0
+  expect accumulate([smallest]).divided_by(products_of([(smallest, 0.25)])) == 4.0
 }
 
 test "zeros and infinities divide as in IEEE 754" {
   empty = WideAccumulator.new()
-  expect products_of([(-t, t)]).divided_by(empty) == -infinity
+  expect products_of([(-smallest, smallest)]).divided_by(empty) == -infinity
   expect empty.divided_by(empty).is_nan()
   expect empty.divided_by(accumulate([-3.0])).bits() == (-0.0).bits()
   expect products_of([(1e200, 1e200)]).divided_by(accumulate([infinity])).bits() == 0
 }
 
-const odd_values = [0.0, -0.0, t, -t, 3.0, -0.1, largest, -largest, infinity, -infinity, F64.nan()]
+const odd_values = [
+  0.0,
+  -0.0,
+  smallest,
+  -smallest,
+  3.0,
+  -0.1,
+  largest,
+  -largest,
+  infinity,
+  -infinity,
+  F64.nan(),
+]
 
 fn expect_as_the_processor(a: F64, b: F64) {
   (above, below) = (products_of([(a, 1.0)]), products_of([(1.0, b)]))
@@ -97,7 +100,8 @@ test "so does one of long sums" (mix: Mix, count: u8, seed: Int) {
 }
 
 test "a mean never lies outside its values" (weight_mix: Mix, mix: Mix, count: u8, seed: Int) {
-  weights = samples.values(weight_mix, Int(count) + 1, seed).map(weight => max(weight.abs(), t))
+  weights =
+    samples.values(weight_mix, Int(count) + 1, seed).map(weight => max(weight.abs(), smallest))
   values = samples.values(mix, weights.size, ~seed)
   heat = products_of(List.filled_by(weights.size, at => (weights[at], values[at])))
   mean = heat.divided_by(accumulate(weights))

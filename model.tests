@@ -64,6 +64,13 @@ pub fn units_in_all(values: [F64]) -> Integer {
   total
 }
 
+// Returns the number that a row of limbs stands for.
+pub fn number_in(row: [Int]) -> Integer {
+  var total = Integer.from_int(0)
+  for at, limb in row { total = total.add(Integer.from_int(limb).shl(32 * at)) }
+  total
+}
+
 // Returns a finite value times 2^1074, without looking at its bits.
 fn units_in(value: F64) -> Integer {
   (fraction, exponent) = value.frexp()

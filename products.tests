@@ -1,32 +1,7 @@
-import big { Integer }
 import sim
 import tasks
 import ./model
 import ./samples { Mix }
-
-type Pair = (F64, F64)
-
-const infinity = F64.infinity()
-const largest = F64.max_value()
-const t = 5e-324
-
-fn two_to(power: Int) -> F64 { 1.0.ldexp(power) }
-
-fn products_of(pairs: [Pair]) -> WideAccumulator {
-  var accumulator = WideAccumulator.new()
-  for (a, b) in pairs { accumulator.add_product(a, b) }
-  accumulator
-}
-
-// This compares every bit that's held, and not just the 53 that a total shows.
-fn holds_products_of(accumulator: WideAccumulator, pairs: [Pair]) -> Bool {
-  var exact = Integer.from_int(0)
-  for at, limb in accumulator.fine_units.row {
-    exact = exact.add(Integer.from_int(limb).shl(32 * at))
-  }
-
-  accumulator.kind == :finite and exact == model.fine_units_in_all(pairs)
-}
 
 fn factors_of(pairs: [Pair]) -> (List<F64>, List<F64>) {
   (pairs.map(pair => pair.0), pairs.map(pair => pair.1))
@@ -61,26 +36,37 @@ test "a product isn't rounded" {
 test "products far above the largest double are kept whole" {
   expect_total([(1e200, 1e200), (-1e200, 1e200), (3.0, 0.5)], 1.5)
   expect_total([(1e200, 1e200)], infinity)
-  expect_total([(largest, largest), (t, 1.0), (largest, -largest)], t)
+  expect_total([(largest, largest), (smallest, 1.0), (largest, -largest)], smallest)
 }
 
 test "so are products far below the smallest, and a zero total keeps their sign" {
-  expect_total([(t, 0.5)], 0.0)
-  expect_total([(t, 0.5), (t, t)], t)
-  expect_total([(-t, t)], -0.0)
+  expect_total([(smallest, 0.5)], 0.0)
+  expect_total([(smallest, 0.5), (smallest, smallest)], smallest)
+  expect_total([(-smallest, smallest)], -0.0)
   expect_total([(-0.0, 5.0)], 0.0)
-  expect_total([(-t, t), (t, t)], 0.0)
+  expect_total([(-smallest, smallest), (smallest, smallest)], 0.0)
   expect_total([], 0.0)
 }
 
 test "products follow the rule for infinities and NaN" {
   expect_total([(0.0, infinity)], F64.nan())
   expect_total([(-2.0, infinity), (1e200, 1e200)], -infinity)
-  expect_total([(t, infinity), (-infinity, -infinity)], infinity)
-  expect_total([(t, infinity), (infinity, -t)], F64.nan())
+  expect_total([(smallest, infinity), (-infinity, -infinity)], infinity)
+  expect_total([(smallest, infinity), (infinity, -smallest)], F64.nan())
 }
 
-const odd_factors = [0.0, -0.0, t, -t, 1.5, largest, -largest, infinity, -infinity, F64.nan()]
+const odd_factors = [
+  0.0,
+  -0.0,
+  smallest,
+  -smallest,
+  1.5,
+  largest,
+  -largest,
+  infinity,
+  -infinity,
+  F64.nan(),
+]
 
 fn odd_pairs() -> List<Pair> { odd_factors.flat_map(a => odd_factors.map(b => (a, b))) }
 
@@ -124,7 +110,7 @@ test "products go into the right place, at every position" {
 
 test "a sum of plain values is merged in and subtracted with no rounding" {
   plain = accumulate([1.0, two_to(-53)])
-  tiny = products_of([(t, t)])
+  tiny = products_of([(smallest, smallest)])
   expect plain.total() == 1.0
 
   var both = WideAccumulator.new()
@@ -140,7 +126,7 @@ test "a sum of plain values is merged in and subtracted with no rounding" {
 test "subtracting a sum turns its infinities round" {
   var budget = products_of([(2.0, infinity)])
   budget.subtract(accumulate([-infinity]))
-  budget.subtract(products_of([(-t, infinity)]))
+  budget.subtract(products_of([(-smallest, infinity)]))
   expect budget.total() == infinity
   budget.subtract(accumulate([infinity]))
   expect budget.total().is_nan()
@@ -197,9 +183,9 @@ test "there's room for 2^89 of the largest product, and beyond that it panics" {
   sign = each(1.0, -1.0)
   var budget = largest_product_doubled(sign, 89)
   expect budget.total() == sign * infinity
-  budget.add_product(t, 3.0)
+  budget.add_product(smallest, 3.0)
   budget.subtract(largest_product_doubled(sign, 89))
-  expect budget.total() == 3.0 * t
+  expect budget.total() == 3.0 * smallest
 
   sim.allow_panics(1)
   expect tasks.isolated(() => largest_product_doubled(sign, 90)) fails tasks.StopReport { .. }
@@ -216,10 +202,10 @@ test "lists of different lengths are refused, and nothing is added" {
   expect accumulate_products(two, three) fails UnequalLengths { left: 2, right: 3 }
   expect accumulate_products([], two) fails UnequalLengths { left: 0, right: 2 }
 
-  var budget = products_of([(t, t)])
+  var budget = products_of([(smallest, smallest)])
   expect budget.add_products(three, two) fails UnequalLengths { left: 3, right: 2 }
   expect budget.add_products(two, three) fails UnequalLengths { left: 2, right: 3 }
-  expect holds_products_of(budget, [(t, t)])
+  expect holds_products_of(budget, [(smallest, smallest)])
 }
 
 expect "{UnequalLengths { left: 3, right: 2 }}" == "can't pair a list of 3 values with a list of 2"
@@ -337,18 +323,18 @@ test "a multiple follows the rule for a product's infinities and NaN" {
 }
 
 test "in that rule, a sum counts as what it holds, and not as its total" {
-  expect products_of([(-t, t)]).multiplied_by(infinity).total() == -infinity
+  expect products_of([(-smallest, smallest)]).multiplied_by(infinity).total() == -infinity
   expect products_of([(largest, largest)]).multiplied_by(0.0).sign() == :zero
 }
 
 test "an infinite sum is never refused for its finite part" {
-  infinite = products_of([(largest, largest), (t, t), (1.0, infinity)])
-  expect infinite.multiplied_by(each(largest, t)).total() == infinity
+  infinite = products_of([(largest, largest), (smallest, smallest), (1.0, infinity)])
+  expect infinite.multiplied_by(each(largest, smallest)).total() == infinity
 }
 
 test "a multiple that can't be held is refused, and never rounded" {
-  expect products_of([(t, t)]).multiplied_by(0.5) fails :too_fine
-  expect products_of([(1.0, 1.0), (t, t)]).multiplied_by(1.5) fails :too_fine
+  expect products_of([(smallest, smallest)]).multiplied_by(0.5) fails :too_fine
+  expect products_of([(1.0, 1.0), (smallest, smallest)]).multiplied_by(1.5) fails :too_fine
   expect products_of([(largest, largest)]).multiplied_by(each(1e30, -1e30)) fails :too_large
 }
 
@@ -379,7 +365,7 @@ test "or if it only starts from its total when a step is refused" {
 }
 
 test "near the limit, the order of the factors decides whether a step is refused" {
-  finest = products_of([(t, t)])
+  finest = products_of([(smallest, smallest)])
   expect finest.multiplied_by(2.0).multiplied_by(0.5).divided_by(finest) == 1.0
   expect finest.multiplied_by(0.5) fails :too_fine
 }
@@ -396,8 +382,12 @@ expect "{DoesNotFit.too_large}"
   == "a multiple of an exact sum is over 2^89 times the largest product"
 
 test "but one that only just fits is held" {
-  expect holds_products_of(products_of([(t, 2.0 * t)]).multiplied_by(1.5), [(t, 3.0 * t)])
-  expect holds_products_of(products_of([(t, 1.0)]).multiplied_by(t), [(t, t)])
+  expect holds_products_of(products_of([(smallest, 2.0 * smallest)]).multiplied_by(1.5), [
+    (smallest, 3.0 * smallest),
+  ])
+  expect holds_products_of(products_of([(smallest, 1.0)]).multiplied_by(smallest), [
+    (smallest, smallest),
+  ])
 
   sign = each(1.0, -1.0)
   var budget = products_of([(largest, largest)]).multiplied_by(sign * two_to(89))
@@ -408,9 +398,9 @@ test "but one that only just fits is held" {
 test "even the fullest plain sum can be multiplied by any double" {
   var full = accumulate([each(largest, -largest)])
   for _ in 0..75 { full.merge(copy full) }
-  full.add(t)
+  full.add(smallest)
 
-  factor = each(largest, -largest, t)
+  factor = each(largest, -largest, smallest)
   expect full.multiplied_by(factor).divided_by(full) == factor
 }
 
@@ -457,7 +447,7 @@ test "a sum times 1 is the same, and times -1 is its opposite" (mix: Mix, count:
 }
 
 test "multiplying allocates nothing, even when it's refused" {
-  (plain, factor) = (accumulate([0.1, t]), each(0.3, t, infinity))
+  (plain, factor) = (accumulate([0.1, smallest]), each(0.3, smallest, infinity))
   allocated = sim.bytes_allocated(() => {
     _ = plain.multiplied_by(factor).multiplied_by(factor) catch _ {}
   })
