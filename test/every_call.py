@@ -2,23 +2,10 @@
 # Runs every call on real threads and vectors, on values that take each way into the limbs. Every
 # bit of each answer is compared with Python's integers, which share no code with the package.
 import math
-import os
-import random
-import struct
-import subprocess
-import sys
-import tempfile
 
-COUNT = 3 * 2**17 + 1237  # Three shares, which strips and blocks don't divide evenly.
+from helpers.comparing import COUNT, bits_of, compare, divided, drawn, rng, units_in
+
 WIDTHS = [1, 3, 7, 8, 9, 17, 75, 79, 80, 81, 129, 1023, 1024, 1025, 4095, 4096, 5000]
-UNITS_IN_ONE = 2**1074
-rng = random.Random(1)
-
-
-def drawn(low, high):
-    """Returns a double of either sign, whose biased exponent is from low to high."""
-    bits = rng.getrandbits(64) & 0x800F_FFFF_FFFF_FFFF | rng.randint(low, high) << 52
-    return struct.unpack("<d", struct.pack("<Q", bits))[0]
 
 
 def inputs():
@@ -44,18 +31,6 @@ def inputs():
         yield f"{name} with a NaN", [math.inf] + values[:200_000] + [math.nan] + values[200_000:]
 
 
-def units_in(value):
-    numerator, denominator = value.as_integer_ratio()
-    return numerator << (1075 - denominator.bit_length())
-
-
-def rounded(units):
-    try:
-        return units / UNITS_IN_ONE  # Python rounds this once, with ties to even.
-    except OverflowError:
-        return math.inf if units > 0 else -math.inf
-
-
 def totals_of(values):
     """Yields the total, then the total of what that rounded off, and so on."""
     odd = [value for value in values if not math.isfinite(value)]
@@ -65,7 +40,7 @@ def totals_of(values):
 
     units = sum(map(units_in, values))
     while True:
-        total = rounded(units)
+        total = divided(units, 2**1074)
         yield total
         if total == 0 or math.isinf(total):
             return
@@ -73,8 +48,7 @@ def totals_of(values):
 
 
 def text_of(totals):
-    numbers = [math.nan if math.isnan(total) else total for total in totals]
-    return " ".join(str(struct.unpack("<Q", struct.pack("<d", number))[0]) for number in numbers)
+    return " ".join(str(bits_of(total)) for total in totals)
 
 
 def expected_lines(values):
@@ -87,18 +61,8 @@ def expected_lines(values):
     return lines
 
 
-with tempfile.TemporaryDirectory() as folder:
-    for build, flags in [("wide", []), ("narrow", ["--no-avx512"])]:
-        command = ["stet", "build", "check/every_call.stet", *flags, "-o", f"{folder}/{build}"]
-        subprocess.run(command, check=True)
-
-    for name, values in inputs():
-        expected = expected_lines(values)
-        packed = struct.pack(f"<{len(values)}d", *values)
-        for build, cores in [("wide", 1), ("wide", 2), ("wide", 4), ("wide", 7), ("narrow", 3)]:
-            env = {**os.environ, "STET_CORES": str(cores)}
-            printed = subprocess.check_output(f"{folder}/{build}", input=packed, env=env)
-            for line, right in zip(printed.decode().splitlines(), expected, strict=True):
-                if line != right:
-                    sys.exit(f"{name}, {build}, {cores} cores:\n     got {line}\nexpected {right}")
-        print(f"{name}: agrees")
+compare(
+    "check/every_call.stet",
+    builds=[([], [1, 2, 4, 7]), (["--no-avx512"], [3])],
+    cases=((name, values, expected_lines(values)) for name, values in inputs()),
+)

@@ -2,23 +2,12 @@
 # Runs every call that adds products on real threads, and compares totals, signs, quotients and
 # multiples with those of Python's integers, which share no code with the package.
 import math
-import os
-import random
-import struct
-import subprocess
 import sys
-import tempfile
 
-COUNT = 3 * 2**17 + 1237  # Three shares, of unequal sizes.
+from helpers.comparing import COUNT, bits_of, compare, divided, drawn, rng, units_in
+
 CALLS = ["accumulate_products", "accumulate_products_by", "add_product", "add_products"]
 FACTORS = [-1.0, 4.1e6, 0.1, -1e-300, 1e300]
-rng = random.Random(1)
-
-
-def drawn(low, high):
-    """Returns a double of either sign, whose biased exponent is from low to high."""
-    bits = rng.getrandbits(64) & 0x800F_FFFF_FFFF_FFFF | rng.randint(low, high) << 52
-    return struct.unpack("<d", struct.pack("<Q", bits))[0]
 
 
 def pairs_of(low, high, count=COUNT):
@@ -39,17 +28,8 @@ def inputs():
     yield "full limbs", [(sys.float_info.max, -math.nextafter(2**30, 0))] * COUNT
 
 
-def units_in(value):
-    numerator, denominator = value.as_integer_ratio()
-    return numerator << (1075 - denominator.bit_length())
-
-
 def bits_of_quotient(above, below):
-    try:
-        quotient = above / below  # Python rounds this once, with ties to even.
-    except OverflowError:
-        quotient = math.inf if (above > 0) == (below > 0) else -math.inf
-    return struct.unpack("<Q", struct.pack("<d", quotient))[0]
+    return bits_of(divided(above, below))
 
 
 def multiples_line(heat, weight, factor):
@@ -74,17 +54,12 @@ def expected_lines(pairs):
     return [f"sum_products: {total}"] + held + multiples
 
 
-with tempfile.TemporaryDirectory() as folder:
-    program = f"{folder}/every_product"
-    subprocess.run(["stet", "build", "check/every_product.stet", "-o", program], check=True)
+def factors_of(pairs):
+    return [a for a, _ in pairs] + [b for _, b in pairs]
 
-    for name, pairs in inputs():
-        expected = expected_lines(pairs)
-        packed = b"".join(struct.pack(f"<{len(pairs)}d", *factors) for factors in zip(*pairs))
-        for cores in [1, 2, 4, 7]:
-            env = {**os.environ, "STET_CORES": str(cores)}
-            printed = subprocess.check_output(program, input=packed, env=env)
-            for line, right in zip(printed.decode().splitlines(), expected, strict=True):
-                if line != right:
-                    sys.exit(f"{name}, {cores} cores:\n     got {line}\nexpected {right}")
-        print(f"{name}: agrees")
+
+compare(
+    "check/every_product.stet",
+    builds=[([], [1, 2, 4, 7])],
+    cases=((name, factors_of(pairs), expected_lines(pairs)) for name, pairs in inputs()),
+)
