@@ -354,7 +354,7 @@ fn main() {
   it's released. It only makes native programs. Its `stet add` takes about a minute if nothing is
   cached.
 - The examples on this page. That script runs each one and compares what it prints, and releases it
-  without its claims. slow/as_a_caller.sh proves and releases them with their claims. It takes over
+  without its claims. slow/as_a_caller.py proves and releases them with their claims. It takes over
   a minute, so run it by hand, from this folder.
 - Speed. test/hundred_million.sh runs the demo at full size on 1, 2, 3, 4 and 7 threads, and without
   AVX-512. It expects the total that Python's `math.fsum` gives, within two seconds.

@@ -5,9 +5,9 @@ import os
 import re
 import subprocess
 import sys
-import tempfile
 
-PACKAGE = os.getcwd()
+from helpers.callers import PACKAGE, new_caller, readme_examples, write_main
+
 PLAIN = "exact_sum.accumulate([1.0, 0.25])"
 WIDE = "exact_sum.accumulate_products([2.0], [3.0])"
 
@@ -123,29 +123,12 @@ def every_call():
     yield "every call together", program(together), all_printed
 
 
-def readme_examples():
-    """Yields each example in README.md, whose comments say what it prints."""
-    with open(f"{PACKAGE}/README.md") as readme:
-        examples = re.findall(r"^```stet\n(.*?)^```$", readme.read(), re.M | re.S)
-    if not examples:
-        sys.exit("README.md has no examples")
-
-    for number, source in enumerate(examples, 1):
-        printed = re.findall(r"This prints ([^\s,]*[^\s,.])", source)
-        yield f"README.md's example {number}", source, printed
-
-
 def run(*command):
     return subprocess.run(command, capture_output=True, text=True)
 
 
-def write_main(source):
-    with open("src/main.stet", "w") as main:
-        main.write(source)
-
-
 def problem_with(source, printed, panic=""):
-    # A release would prove the caller's own claims, which is left to slow/as_a_caller.sh.
+    # A release would prove the caller's own claims, which is left to slow/as_a_caller.py.
     write_main(re.sub(r"^ *(claim|spec) .*\n", "", source, flags=re.M))
     release = run("stet", "release")
     if release.returncode != 0:
@@ -162,11 +145,7 @@ def problem_with(source, printed, panic=""):
 # With nothing cached, `stet add` keeps every core busy, and the scripts beside this one are timed.
 os.nice(19)
 
-with tempfile.TemporaryDirectory() as folder:
-    subprocess.run(["stet", "new", f"{folder}/caller", "tool", "empty"], check=True)
-    os.chdir(f"{folder}/caller")
-    subprocess.run(["stet", "add", PACKAGE, "ocean/exact_sum"], check=True)
-
+with new_caller():
     failed = []
     for name, *case in [*readme_examples(), *budgets(), *every_call()]:
         problem = problem_with(*case)
