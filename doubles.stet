@@ -1,4 +1,4 @@
-// Takes a double apart.
+// Takes a double apart, and puts its sign back on.
 //
 // Every finite double is a whole number of units, where a unit is 2^-1074, the smallest subnormal.
 // That number is its significand, shifted left by its position.
@@ -44,6 +44,15 @@ pub fn is_finite(head: Head) -> Bool { (head & non_finite_exponent) != non_finit
 // Subnormals, whose exponent is 0, are as far apart as the doubles whose exponent is 1.
 pub fn position_of(head: Head) -> Int { max(head & non_finite_exponent, 1) - 1 }
 
+// Returns the double that has this sign, and these bits for its magnitude.
+pub inline fn with_sign(bits: u64, is_negative: Bool) -> F64 {
+  claim if bits <= F64.infinity().bits() {
+    result.bits() == bits + if is_negative { 1 << 63 } else { 0 }
+  }
+
+  F64.from_bits(bits | if is_negative { sign_bit } else { 0 })
+}
+
 // The number of units that a double's bits stand for, as IEEE 754 defines it. This calls nothing
 // above. The bits of an infinity count as 2^1024, the step after the largest double.
 pub spec fn units_in(bits: Int) -> Int {
@@ -68,6 +77,17 @@ pub spec fn units_in_all(values: [F64], count: Int) -> Int {
   } else {
     0
   }
+}
+
+// Doubles that aren't negative are in the order of their bits, and so are their midpoints.
+pub proof fn magnitudes_rise(low: Int, high: Int) {
+  require 0 <= low < high
+  claim magnitude_in(low) < magnitude_in(high)
+  claim high == low + 1
+    or magnitude_in(low) + magnitude_in(low + 1) < magnitude_in(high - 1) + magnitude_in(high)
+  decreases high - low
+
+  if high > low + 1 { magnitudes_rise(low, high - 1) }
 }
 
 pub proof fn parts_of_a_product(a: F64, b: F64) {

@@ -8,7 +8,7 @@ must only panic explicitly
 part products, means, proofs/exact_sum
 
 import parallel
-import ./doubles { units_in_finite, units_shift }
+import ./doubles { units_in_finite, units_shift, with_sign }
 import ./held { Held, listed, listed_pairs, paired }
 import ./kind { Kind, kind_of, kind_of_negation, kind_of_sum }
 import ./limbs { WideLimbs }

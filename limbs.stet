@@ -140,6 +140,22 @@ pub fn Limbs.settle(edit self) {
   @pending = 0
 }
 
+// Leaves the number's magnitude, with its carries settled, and returns whether it was negative.
+pub inline fn Limbs.remove_sign(edit self) -> Bool {
+  claim result == ((old self).value() < 0)
+  claim @value() == (old self).value().abs()
+  claim is_settled(@row) and @row[top] >= 0
+
+  @settle()
+  proof top_has_the_sign(@row)
+  if @row[top] >= 0 { return false }
+
+  @negate()
+  @settle()
+  proof top_has_the_sign(@row)
+  true
+}
+
 fn pass_carries<top>(edit row: Row<top>) {
   proved require every at in 0..top + 1 { is_within(row[at], Int.max_value() - limb_mask) }
   claim is_settled(row) and is_within(row[top], max_top)

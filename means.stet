@@ -64,7 +64,7 @@ fn quotient_of(dividend: WideAccumulator, divisor: WideAccumulator) -> F64 {
     (above, below) = (Digits.of(dividend.fine_units), Digits.of(divisor.fine_units))
     is_negative = above.is_negative != below.is_negative
     if below.size > 0 {
-      return with_sign(quotient.nearest_bits(above, below), is_negative)
+      return with_sign(u64(quotient.nearest_bits(above, below)), is_negative)
     }
 
     return if above.size == 0 { F64.nan() } else { with_sign(infinity_bits, is_negative) }

@@ -307,10 +307,10 @@ pub fn WideAccumulator.total(self) -> F64 {
   bits = quotient.nearest_bits(digits, one)
   prove one.magnitude() == 1 << (2 * units_shift)
   proof quotient.units_cancel(digits.magnitude(), 1 << units_shift, bits)
-  with_sign(bits, digits.is_negative)
+  with_sign(u64(bits), digits.is_negative)
 }
 
-// A total is the quotient of a sum and this.
+// A total is the quotient of a sum and this. rounding.stet says why a plain total isn't.
 const one = digits_of_one()
 
 fn digits_of_one() -> Digits {
@@ -319,12 +319,6 @@ fn digits_of_one() -> Digits {
   var fine_units = WideLimbs.zero()
   fine_units.add(1, 2 * units_shift)
   Digits.of(fine_units)
-}
-
-fn with_sign(bits: quotient.Bits, is_negative: Bool) -> F64 {
-  claim result.bits() == bits + if is_negative { 1 << 63 } else { 0 }
-
-  F64.from_bits(u64(bits) | if is_negative { doubles.sign_bit } else { 0 })
 }
 
 // Whether this is the right total for a sum that's held in fine units.

@@ -2,7 +2,7 @@
 
 part proofs/proved
 
-import ./doubles { magnitude_in, units_in, units_in_finite }
+import ./doubles { magnitude_in, magnitudes_rise, units_in, units_in_finite }
 import ./exact_sum {
   Accumulator, DoesNotFit, Sign, UnequalLengths, WideAccumulator, accumulate, accumulate_by,
   accumulate_products, accumulate_products_by, is_sum_of, is_sum_of_products, is_wide_total_of, sum,
@@ -138,7 +138,7 @@ proof fn only_one_wide_total_is_right(a: F64, b: F64, exact: Held) {
 
   sign = if exact.units < 0 { 1 << 63 } else { 0 }
   if exact.kind == :finite and a.bits() != b.bits() {
-    rounding.magnitudes_are_ordered(min(a.bits(), b.bits()) - sign, max(a.bits(), b.bits()) - sign)
+    magnitudes_rise(min(a.bits(), b.bits()) - sign, max(a.bits(), b.bits()) - sign)
   }
 }
 

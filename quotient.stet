@@ -34,15 +34,7 @@ pub fn Digits.of(exact: WideLimbs) -> Digits {
   claim (result.size == 0) == (exact.value() == 0)
 
   var units = copy exact
-  units.settle()
-  proof limbs.top_has_the_sign(units.row)
-  is_negative = units.row[top] < 0
-  if is_negative {
-    units.negate()
-    units.settle()
-    proof limbs.top_has_the_sign(units.row)
-  }
-
+  is_negative = units.remove_sign()
   proof limbs.lower_is_small(units.row, top)
   highest = units.row.find_last_where(digit => digit != 0) else -1
   Digits { is_negative, size: highest + 1, row: units.row }

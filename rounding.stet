@@ -1,13 +1,17 @@
-// Rounds an exact number of units (see doubles.stet) to a double.
+// Rounds an exact number of units (see doubles.stet) to a double, by reading its highest digits.
+//
+// This is for plain sums. A wide sum's total is its quotient by 1, which quotient.stet finds by a
+// search. Neither way can stand in for the other. The search is several times slower, and a program
+// with only plain sums would have to carry it. Reading digits is only proved for a whole number of
+// units, and a wide sum, which needs the search for its quotients anyway, has finer bits than that.
 
 part proofs/rounding
 
 import ./doubles {
-  Significand, fraction_bits, magnitude_in, max_position, sign_bit, significand_bits,
+  Significand, fraction_bits, magnitude_in, max_position, significand_bits, with_sign,
 }
 import ./limbs {
-  PlainLimbs, is_settled, limb_bits, lower_is_small, top_has_the_sign, value_below, weight,
-  zeros_add_nothing,
+  PlainLimbs, is_settled, limb_bits, lower_is_small, value_below, weight, zeros_add_nothing,
 }
 import ./window { Base, Subtotal }
 
@@ -21,14 +25,8 @@ pub fn nearest_double(exact: PlainLimbs) -> F64 {
   claim rounds_to(exact.value(), result.bits())
 
   var units = copy exact
-  units.settle()
-  proof top_has_the_sign(units.row)
-  if units.row[top] >= 0 { return F64.from_bits(rounded_bits(units.row)) }
-
-  units.negate()
-  units.settle()
-  proof top_has_the_sign(units.row)
-  F64.from_bits(rounded_bits(units.row) | sign_bit)
+  is_negative = units.remove_sign()
+  with_sign(rounded_bits(units.row), is_negative)
 }
 
 // Rounds a block's sum in the same way, with no row of limbs.
@@ -37,9 +35,8 @@ pub inline fn nearest_to_subtotal(subtotal: Subtotal) -> F64 {
 
   if subtotal.scaled == 0 { return 0.0 }
 
-  sign = if subtotal.scaled < 0 { sign_bit } else { 0 }
   proof sign_stays(subtotal.scaled, subtotal.base)
-  F64.from_bits(rounded_bits_of_scaled(subtotal.scaled.abs(), subtotal.base) | sign)
+  with_sign(rounded_bits_of_scaled(subtotal.scaled.abs(), subtotal.base), subtotal.scaled < 0)
 }
 
 // Rounds magnitude * 2^base units.
@@ -167,5 +164,5 @@ pub proof fn only_one_double_is_right(units: Int, a: Int, b: Int) {
   claim a == b
 
   sign = if units < 0 { 1 << 63 } else { 0 }
-  if a != b { magnitudes_are_ordered(min(a, b) - sign, max(a, b) - sign) }
+  if a != b { doubles.magnitudes_rise(min(a, b) - sign, max(a, b) - sign) }
 }

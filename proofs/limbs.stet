@@ -64,7 +64,7 @@ pub proof fn lower_is_small<top>(digits: Row<top>, at: Int) {
   }
 }
 
-pub proof fn top_has_the_sign<top>(digits: Row<top>) {
+proof fn top_has_the_sign<top>(digits: Row<top>) {
   require is_settled(digits)
   claim (digits[top] >= 0) == (value_below(digits, top + 1) >= 0)
 

@@ -2,14 +2,6 @@
 
 part of proved
 
-proof fn magnitudes_rise(low: Int, high: Int) {
-  require 0 <= low < high
-  claim magnitude_in(low) < magnitude_in(high)
-  decreases high - low
-
-  if high > low + 1 { magnitudes_rise(low, high - 1) }
-}
-
 // Doubles are in the order of the units that they stand for.
 proof fn order_is_in_units(a: F64, b: F64) {
   require not a.is_nan(), not b.is_nan()

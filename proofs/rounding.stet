@@ -116,15 +116,6 @@ proof fn magnitude_at(position: Int, significand: Int) {
   claim magnitude_in(position * (1 << 52) + significand) == significand * (1 << position)
 }
 
-pub proof fn magnitudes_are_ordered(low: Int, high: Int) {
-  require 0 <= low < high
-  claim high == low + 1
-    or magnitude_in(low) + magnitude_in(low + 1) < magnitude_in(high - 1) + magnitude_in(high)
-  decreases high - low
-
-  if high > low + 1 { magnitudes_are_ordered(low, high - 1) }
-}
-
 proof fn too_large(number: Int, position: Int) {
   require starts_at(number, position), position > max_position
   claim is_nearest(number, 0x7ff << 52)
