@@ -246,9 +246,9 @@ is cut into shares for the threads, and a share into strips, which are read side
 A product is a whole multiple of 2^-2148, so a wide accumulator has 133 limbs. The two significands
 are multiplied as integers, and go straight into them (products.stet). To divide, it searches the
 doubles near a guess, comparing the dividend exactly with the divisor times each midpoint
-(quotient.stet). Its total is its quotient by 1. To multiply a sum, each limb times the factor's
+(ratio_rounding.stet). Its total is its quotient by 1. To multiply a sum, each limb times the factor's
 significand goes into a row of 201 limbs on the stack, which is then cut back to 133 if that loses
-nothing (multiples.stet).
+nothing (long_row.stet).
 
 The limbs have room for 2^75 times the largest double, and wide ones for 2^89 times the largest
 product. Only merging a sum with its own copy over and over, or adding to one that was multiplied
@@ -282,7 +282,7 @@ large panics.
 A sum's *room* is 2^75 times the largest double, or in a `WideAccumulator`, 2^89 times the largest
 product.
 
-Each call's claims are in exact_sum.stet, products.stet or means.stet, and those about several calls
+Each call's claims are in exact_sum.stet, products.stet, signs.stet or quotients.stet, and those about several calls
 are in proved.stet.
 
 ### Where the proofs stop
@@ -297,9 +297,9 @@ are in proved.stet.
 - They assume that Stet's parallel loops give a plain loop's result, and that its vector code does
   what the source says.
 - They rest on a few short definitions: what a double's bits stand for (`units_in`, doubles.stet),
-  which double is nearest (`is_nearest`, rounding.stet, and `is_nearest_ratio`, quotient.stet), the
+  which double is nearest (`is_nearest`, rounding.stet, and `is_nearest_ratio`, ratio_rounding.stet), the
   rules for infinities and NaN (those named `…_by_the_rule`, kind.stet), those for signs and
-  division (`sign_of` and `is_quotient_of`, means.stet), and that for multiples (`is_multiple_of`,
+  division (`sign_of` and `is_quotient_of`, signs.stet and quotients.stet), and that for multiples (`is_multiple_of`,
   products.stet). Tests compare totals, quotients and multiples with a big-integer model that uses
   none of them.
 

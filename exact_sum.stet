@@ -5,14 +5,14 @@ pub module
 
 must only panic explicitly
 
-part products, means, proofs/exact_sum
+part products, signs, quotients, proofs/exact_sum
 
 import parallel
 import ./doubles { units_in_finite, units_shift, with_sign }
 import ./held { Held, listed, listed_pairs, paired }
 import ./kind { Kind, kind_of, kind_of_negation, kind_of_sum }
 import ./limbs { WideLimbs }
-import ./quotient { Digits, infinity_bits, is_nearest_ratio }
+import ./ratio_rounding { Digits, infinity_bits, is_nearest_ratio }
 import ./tally { Tally, is_total_of }
 import ./window { max_block }
 

@@ -4,7 +4,7 @@
 // Limb i counts in steps of 2^(32 i), but has 64 bits to do it in. The spare bits let an addition
 // touch just two limbs, and leave its carries for later.
 
-part multiples, proofs/limbs
+part long_row, proofs/limbs
 
 import ./doubles
 

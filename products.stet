@@ -304,9 +304,9 @@ pub fn WideAccumulator.total(self) -> F64 {
   if @kind != :finite { return kind.value_of(@kind) }
 
   digits = Digits.of(@fine_units)
-  bits = quotient.nearest_bits(digits, one)
+  bits = ratio_rounding.nearest_bits(digits, one)
   prove one.magnitude() == 1 << (2 * units_shift)
-  proof quotient.units_cancel(digits.magnitude(), 1 << units_shift, bits)
+  proof ratio_rounding.units_cancel(digits.magnitude(), 1 << units_shift, bits)
   with_sign(u64(bits), digits.is_negative)
 }
 

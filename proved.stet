@@ -10,7 +10,7 @@ import ./exact_sum {
 import ./held { Held, paired }
 import ./kind
 import ./limbs
-import ./quotient { is_nearest_ratio }
+import ./ratio_rounding { is_nearest_ratio }
 import ./rounding
 import ./tally { Tally }
 
@@ -224,7 +224,11 @@ pub fn mean_between(weights: [F64], values: [F64], low: F64, high: F64) -> F64
     finite_products(weights, values)
     heat_is_between(weights, values, low, high)
     prove Held.of_all(weights) == Held { units: weight, kind: :finite }
-    quotient.units_cancel(heat.abs(), weight, mean.bits() - if heat < 0 { 1 << 63 } else { 0 })
+    ratio_rounding.units_cancel(
+      heat.abs(),
+      weight,
+      mean.bits() - if heat < 0 { 1 << 63 } else { 0 },
+    )
     prove low <= values[0] <= high
     mean_stops_at(low, heat, weight, mean)
     mean_stops_at(high, heat, weight, mean)

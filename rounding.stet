@@ -1,9 +1,9 @@
 // Rounds an exact number of units (see doubles.stet) to a double, by reading its highest digits.
 //
-// This is for plain sums. A wide sum's total is its quotient by 1, which quotient.stet finds by a
-// search. Neither way can stand in for the other. The search is several times slower, and a program
-// with only plain sums would have to carry it. Reading digits is only proved for a whole number of
-// units, and a wide sum, which needs the search for its quotients anyway, has finer bits than that.
+// This is for plain sums. A wide sum's total is its quotient by 1, which ratio_rounding.stet finds
+// by a search. Neither way can stand in for the other. The search is several times slower, and a
+// program with only plain sums would have to carry it. Reading digits is only proved for a whole
+// number of units, and a wide sum, which needs the search for its quotients anyway, has finer bits.
 
 part proofs/rounding
 

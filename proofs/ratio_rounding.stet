@@ -1,6 +1,6 @@
 // Why comparing a few digits is enough to find the nearest double.
 
-part of quotient
+part of ratio_rounding
 
 spec fn Digits.times(self, scale: Scale) -> Int {
   @magnitude() * scale.factor * weight(scale.places)

@@ -1,37 +1,6 @@
-// What any unrounded sum can be asked, besides its total: its sign, and its quotient by another.
+// The quotient of two unrounded sums of either kind, such as a mean. ratio_rounding.stet rounds it.
 
 part of exact_sum
-
-pub type Sign = negative | zero | positive | nan
-
-// Returns the sign of the unrounded sum. An infinity has its own sign.
-pub fn Accumulator.sign(self) -> Sign {
-  claim result == sign_of(@held())
-  claim never allocates
-  claim never panics except [limbs.out_of_range]
-  claim terminates
-
-  @widened().sign()
-}
-
-// Returns the sign of the unrounded sum, which shows a leak even if it's too small for any double.
-// An infinity has its own sign.
-pub fn WideAccumulator.sign(self) -> Sign {
-  claim result == sign_of(@held())
-  claim never allocates
-  claim never panics except [limbs.out_of_range]
-  claim terminates
-
-  match @kind {
-    :finite => {
-      digits = Digits.of(@fine_units)
-      if digits.is_negative { :negative } else if digits.size == 0 { :zero } else { :positive }
-    }
-    :plus_infinity => :positive
-    :minus_infinity => :negative
-    :nan => :nan
-  }
-}
 
 // Does what `WideAccumulator.divided_by` does.
 pub fn Accumulator.divided_by<Sum: ExactSum>(self, divisor: Sum) -> F64 {
@@ -64,7 +33,7 @@ fn quotient_of(dividend: WideAccumulator, divisor: WideAccumulator) -> F64 {
     (above, below) = (Digits.of(dividend.fine_units), Digits.of(divisor.fine_units))
     is_negative = above.is_negative != below.is_negative
     if below.size > 0 {
-      return with_sign(u64(quotient.nearest_bits(above, below)), is_negative)
+      return with_sign(u64(ratio_rounding.nearest_bits(above, below)), is_negative)
     }
 
     return if above.size == 0 { F64.nan() } else { with_sign(infinity_bits, is_negative) }
@@ -76,15 +45,6 @@ fn quotient_of(dividend: WideAccumulator, divisor: WideAccumulator) -> F64 {
     (:finite, :plus_infinity | :minus_infinity) => with_sign(0, is_negative)
     else => F64.nan()
   }
-}
-
-internal spec fn sign_of(exact: Held) -> Sign {
-  if exact.kind == :nan { return :nan }
-  if exact.kind == :minus_infinity or (exact.kind == :finite and exact.units < 0) {
-    return :negative
-  }
-
-  if exact == Held.nothing() { :zero } else { :positive }
 }
 
 // Whether this is the right quotient of two sums, which are held in the same units.

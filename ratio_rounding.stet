@@ -1,9 +1,9 @@
-// Divides one exact number by another, and rounds once.
+// Rounds the ratio of two exact numbers to a double, for quotients.stet and for wide totals.
 //
 // It does no long division. It searches the doubles for the nearest one, by comparing the dividend
 // with the divisor times a midpoint between two of them. Each comparison is exact.
 
-part proofs/quotient
+part proofs/ratio_rounding
 
 import ./doubles { fraction_bits, magnitude_in, sign_bit, units_shift }
 import ./limbs { WideLimbs, is_settled, limb_bits, value_below, weight }
