@@ -282,7 +282,7 @@ large panics.
 A sum's *room* is 2^75 times the largest double, or in a `WideAccumulator`, 2^89 times the largest
 product.
 
-Each call's claims are in exact_sum.stet, products.stet, signs.stet or quotients.stet, and those about several calls
+Each call's claims are in exact_sum.stet, products.stet, signs.stet, quotients.stet or multiples.stet, and those about several calls
 are in proved.stet.
 
 ### Where the proofs stop
@@ -300,7 +300,7 @@ are in proved.stet.
   which double is nearest (`is_nearest`, rounding.stet, and `is_nearest_ratio`, ratio_rounding.stet), the
   rules for infinities and NaN (those named `…_by_the_rule`, kind.stet), those for signs and
   division (`sign_of` and `is_quotient_of`, signs.stet and quotients.stet), and that for multiples (`is_multiple_of`,
-  products.stet). Tests compare totals, quotients and multiples with a big-integer model that uses
+  multiples.stet). Tests compare totals, quotients and multiples with a big-integer model that uses
   none of them.
 
 ### Proving it for your own function

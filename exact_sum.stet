@@ -5,7 +5,7 @@ pub module
 
 must only panic explicitly
 
-part products, signs, quotients, proofs/exact_sum
+part products, signs, quotients, multiples, proofs/exact_sum, proofs/multiples
 
 import parallel
 import ./doubles { units_in_finite, units_shift, with_sign }

@@ -30,6 +30,27 @@ fn holds_products_of(accumulator: WideAccumulator, pairs: [Pair]) -> Bool {
     and model.number_in(accumulator.fine_units.row) == model.fine_units_in_all(pairs)
 }
 
+const odd_factors = [
+  0.0,
+  -0.0,
+  smallest,
+  -smallest,
+  1.5,
+  largest,
+  -largest,
+  infinity,
+  -infinity,
+  F64.nan(),
+]
+
+fn odd_pairs() -> List<Pair> { odd_factors.flat_map(a => odd_factors.map(b => (a, b))) }
+
+fn largest_product_doubled(sign: F64, times: Size) -> WideAccumulator {
+  var huge = products_of([(sign * largest, largest)])
+  for _ in 0..times { huge.merge(copy huge) }
+  huge
+}
+
 fn one_by_one(values: [F64]) -> Accumulator {
   var accumulator = Accumulator.new()
   for value in values { accumulator.add(value) }

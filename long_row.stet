@@ -1,4 +1,4 @@
-// Multiplies a wide row of limbs by a double, exactly or not at all, for `multiplied_by`.
+// Multiplies a wide row of limbs by a double, exactly or not at all, for multiples.stet.
 //
 // A multiple can reach far above or below the row that it came from. So it's worked out in a longer
 // row, which has room for any of them, and is only kept if all of it lies in the wide row's part.
