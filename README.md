@@ -244,7 +244,7 @@ The values that you give to `add` wait in the accumulator until there's a block 
 is cut into shares for the threads, and a share into strips, which are read side by side.
 
 A product is a whole multiple of 2^-2148, so a wide accumulator has 133 limbs. The two significands
-are multiplied as integers, and go straight into them (products.stet). To divide, it searches the
+are multiplied as integers, and go straight into them (wide_accumulator.stet). To divide, it searches the
 doubles near a guess, comparing the dividend exactly with the divisor times each midpoint
 (ratio_rounding.stet). Its total is its quotient by 1. To multiply a sum, each limb times the factor's
 significand goes into a row of 201 limbs on the stack, which is then cut back to 133 if that loses
@@ -282,7 +282,7 @@ large panics.
 A sum's *room* is 2^75 times the largest double, or in a `WideAccumulator`, 2^89 times the largest
 product.
 
-Each call's claims are in exact_sum.stet, products.stet, signs.stet, quotients.stet or multiples.stet, and those about several calls
+Each call's claims are in exact_sum.stet, products.stet, wide_accumulator.stet, signs.stet, quotients.stet or multiples.stet, and those about several calls
 are in proved.stet.
 
 ### Where the proofs stop

@@ -5,7 +5,8 @@ pub module
 
 must only panic explicitly
 
-part products, signs, quotients, multiples, proofs/exact_sum, proofs/multiples
+part products, wide_accumulator, either_sum, signs, quotients, multiples
+part proofs/exact_sum, proofs/multiples
 
 import parallel
 import ./doubles { units_in_finite, units_shift, with_sign }

@@ -16,7 +16,7 @@ pub spec fn Held.of_all(values: [F64]) -> Held {
   Held { units: values.sum(value => units_in_finite(value)), kind: kind_by_the_rule(values) }
 }
 
-// The true product, whose units are fine ones (see products.stet).
+// The true product, whose units are fine ones (see wide_accumulator.stet).
 pub spec fn Held.of_product(a: F64, b: F64) -> Held {
   Held { units: units_in_finite(a) * units_in_finite(b), kind: kind.product_by_the_rule(a, b) }
 }
