@@ -7,6 +7,7 @@
 part proofs/bins
 
 import ./doubles { Head, first_negative_head, non_finite_exponent, units_in_finite }
+import ./held { Held }
 import ./limbs { PlainLimbs, limb_bits }
 
 // A bin holds at least 1,024 significands, and its spare top bit takes one more without overflow.
@@ -22,6 +23,8 @@ pub type Bins { by_head: ByHead }
 
 // The sum of the values that are in the bins, in units.
 pub spec fn Bins.units(self) -> Int { units_below(@by_head, non_finite_exponent) }
+
+pub spec fn Bins.held(self) -> Held { Held { units: @units(), kind: :finite } }
 
 spec fn units_below(by_head: ByHead, end: Int) -> Int {
   if not 1 <= end <= non_finite_exponent { return 0 }
@@ -62,8 +65,8 @@ pub fn Bins.pour(edit self, head: Head, edit units: PlainLimbs) {
 
   if not doubles.is_finite(head) { return }
 
-  held = i128(@by_head[head])
-  add_held(if doubles.is_negative(head) { -held } else { held }, head, edit units)
+  net = i128(@by_head[head])
+  add_net(if doubles.is_negative(head) { -net } else { net }, head, edit units)
   @by_head[head] = 0
   proof one_bin_changes(old @by_head, @by_head, head, non_finite_exponent)
 }
@@ -76,8 +79,8 @@ pub fn add_both(even: Bins, odd: Bins, edit units: PlainLimbs) {
   claim units.value() == (old units).value() + even.units() + odd.units()
 
   for exponent in 0..non_finite_exponent {
-    held = even.net_at(exponent) + odd.net_at(exponent)
-    if held != 0 { add_held(held, exponent, edit units) }
+    net = even.net_at(exponent) + odd.net_at(exponent)
+    if net != 0 { add_net(net, exponent, edit units) }
   }
 }
 
@@ -89,11 +92,11 @@ inline fn Bins.net_at(self, exponent: Int) -> i128 {
 }
 
 // Bins have more bits than an addend, so what they hold goes in two pieces.
-inline fn add_held(held: i128, head: Head, edit units: PlainLimbs) {
-  require -1 << 64 < held < 1 << 64, doubles.is_finite(head)
-  claim units.value() == (old units).value() + held * weight_of(head)
+inline fn add_net(net: i128, head: Head, edit units: PlainLimbs) {
+  require -1 << 64 < net < 1 << 64, doubles.is_finite(head)
+  claim units.value() == (old units).value() + net * weight_of(head)
 
   position = doubles.position_of(head)
-  units.add(Int(held & ((1 << limb_bits) - 1)), position)
-  units.add(Int(held >> limb_bits), position + limb_bits)
+  units.add(Int(net & ((1 << limb_bits) - 1)), position)
+  units.add(Int(net >> limb_bits), position + limb_bits)
 }

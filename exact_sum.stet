@@ -11,7 +11,7 @@ part proofs/exact_sum, proofs/multiples
 import parallel
 import ./doubles { units_in_finite, units_shift, with_sign }
 import ./held { Held, listed, listed_pairs, paired }
-import ./kind { Kind, kind_of, kind_of_negation, kind_of_sum }
+import ./kind { Kind, kind_of_negation, kind_of_sum }
 import ./limbs { WideLimbs }
 import ./ratio_rounding { Digits, infinity_bits, is_nearest_ratio }
 import ./tally { Tally, is_total_of }
@@ -30,15 +30,12 @@ const batch_size = 80
 
 // Whether a total is the true sum of the values, rounded as `Accumulator.total` describes. Claim
 // this of a function that calls `accumulate_by`, to have it proved for the values that you compute.
-pub spec fn is_sum_of(total: F64, values: [F64]) -> Bool {
-  is_total_of(total, Held.of_all(values).units, Held.of_all(values).kind)
-}
+pub spec fn is_sum_of(total: F64, values: [F64]) -> Bool { is_total_of(total, Held.of_all(values)) }
 
 // Returns the exact sum, rounded once, as `Accumulator.total` describes. It uses all cores.
 pub fn sum(values: [F64]) -> F64 {
   claim is_sum_of(result, values)
 
-  proof held.block_is_a_list(values, values.size)
   if values.size <= max_block { return tally.total_of_block(values, true) }
   accumulate(values).total()
 }
@@ -78,7 +75,6 @@ pub inline fn accumulate_by(count: Size, value_at: pure fn(Size) -> F64) -> Accu
   }
 
   few.waiting = count
-  proof held.block_is_a_list(few.batch, count)
   few
 }
 
@@ -144,35 +140,22 @@ pub type Accumulator {
   tally: Tally,
 }
 
-// The sum of the finite values, in units (see doubles.stet).
-spec fn Accumulator.units(self) -> Int {
-  @tally.units.value() + doubles.units_in_all(@batch, @waiting)
-}
-
-spec fn Accumulator.kind(self) -> Kind {
-  kind_of_sum(@tally.kind, kind.kind_of_all(@batch, @waiting))
-}
-
-spec fn Accumulator.held(self) -> Held { Held { units: @units(), kind: @kind() } }
+spec fn Accumulator.held(self) -> Held { @tally.held().plus(Held.of_all(@batch[..@waiting])) }
 
 pub inline fn Accumulator.new() -> Accumulator {
-  claim result.units() == 0 and result.kind() == :finite
+  claim result.held() == Held.nothing()
 
   Accumulator { tally: Tally.new() }
 }
 
 pub inline fn Accumulator.add(edit self, value: F64) {
-  claim @units() == (old self).units() + units_in_finite(value)
-  claim @kind() == kind_of_sum((old self).kind(), kind_of(value))
+  claim @held() == (old self).held().plus(Held.of(value))
   claim never allocates
   claim never panics except [limbs.out_of_range]
   claim terminates
 
   @batch[@waiting] = value
-  prove doubles.units_in_all(@batch, @waiting + 1)
-    == doubles.units_in_all(old @batch, @waiting) + units_in_finite(value)
-  prove kind.kind_of_all(@batch, @waiting + 1)
-    == kind_of_sum(kind.kind_of_all(old @batch, @waiting), kind_of(value))
+  proof held.lists_join((old @batch)[..@waiting], [value])
   if @waiting + 1 < batch_size {
     @waiting += 1
   } else {
@@ -189,7 +172,6 @@ pub fn Accumulator.add_all(edit self, values: [F64]) {
   claim terminates
 
   end = @waiting + values.size
-  proof held.block_is_a_list(@batch, @waiting)
   if end < batch_size {
     @batch[@waiting..end].copy_from(values)
     proof held.lists_join((old @batch)[..@waiting], values)
@@ -205,8 +187,7 @@ pub fn Accumulator.add_all(edit self, values: [F64]) {
 
 // Adds all that another accumulator holds, with no rounding.
 pub fn Accumulator.merge(edit self, other: Accumulator) {
-  claim @units() == (old self).units() + other.units()
-  claim @kind() == kind_of_sum((old self).kind(), other.kind())
+  claim @held() == (old self).held().plus(other.held())
   claim never allocates
   claim never panics except [limbs.out_of_range]
   claim terminates
@@ -217,8 +198,7 @@ pub fn Accumulator.merge(edit self, other: Accumulator) {
 // Takes away all that another accumulator holds, with no rounding. This finds a difference that's
 // too small to show in the two totals. It's the same as adding the negation of each of its values.
 pub fn Accumulator.subtract(edit self, other: Accumulator) {
-  claim @units() == (old self).units() - other.units()
-  claim @kind() == kind_of_sum((old self).kind(), kind_of_negation(other.kind()))
+  claim @held() == (old self).held().plus(other.held().negated())
   claim never allocates
   claim never panics except [limbs.out_of_range]
   claim terminates
@@ -232,7 +212,7 @@ pub fn Accumulator.subtract(edit self, other: Accumulator) {
 // an infinity, it's that infinity. A sum of finite values is only infinite if the whole of it is
 // too large for a double, and a sum of zero is +0.
 pub fn Accumulator.total(self) -> F64 {
-  claim is_total_of(result, @units(), @kind())
+  claim is_total_of(result, @held())
   claim never allocates
   claim never panics except [limbs.out_of_range]
   claim terminates
@@ -243,7 +223,7 @@ pub fn Accumulator.total(self) -> F64 {
 
 // Returns a tally that has the waiting values too.
 fn Accumulator.whole(self) -> Tally {
-  claim result.units.value() == @units() and result.kind == @kind()
+  claim result.held() == @held()
 
   var whole = @tally
   if @waiting > 0 { _ = whole.add_block(@batch[..@waiting], false) }

@@ -116,8 +116,7 @@ pub proof fn block_is_a_list(values: [F64], count: Int) {
 pub proof fn run_is_a_list(values: [F64]) {
   claim held_between(values, 0, values.size) == Held.of_all(values)
 
-  block_is_a_list(values, values.size)
-  block_is_a_run(values, values.size, values, 0)
+  block_is_a_run(values, values, 0)
 }
 
 pub proof fn runs_join(values: [F64], start: Int, middle: Int, end: Int) {
@@ -137,14 +136,17 @@ pub proof fn copies_agree(copied: [F64], to: Int, values: [F64], from: Int, coun
   if count > 0 { copies_agree(copied, to, values, from, count - 1) }
 }
 
-// This ties a run to the words that the claims on a block use.
-pub proof fn block_is_a_run(block: [F64], count: Int, values: [F64], from: Int) {
-  require 0 <= count <= block.size, 0 <= from <= from + count <= values.size
-  require every at in 0..count { identical(block[at], values[from + at]) }
-  claim held_between(values, from, from + count)
-    == Held { units: units_in_all(block, count), kind: kind_of_all(block, count) }
+// A block that's copied from a run holds what the run does.
+pub proof fn block_is_a_run(block: [F64], values: [F64], from: Int) {
+  require 0 <= from <= from + block.size <= values.size
+  require every at in 0..block.size { identical(block[at], values[from + at]) }
+  claim held_between(values, from, from + block.size) == Held.of_all(block)
 
-  if count > 0 { block_is_a_run(block, count - 1, values, from) }
+  if block.size > 0 {
+    last = block.size - 1
+    block_is_a_run(block[..last], values, from)
+    lists_join(block[..last], [block[last]])
+  }
 }
 
 pub proof fn pieces_join(values: [F64], strips: Int, length: Int, middle: Int, end: Int) {

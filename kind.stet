@@ -82,19 +82,6 @@ pub spec fn products_by_the_rule(pairs: [(F64, F64)]) -> Kind {
   if has_plus { :plus_infinity } else if has_minus { :minus_infinity } else { :finite }
 }
 
-// Adding values one at a time follows the rule.
-pub proof fn adding_follows_the_rule(values: [F64], count: Int) {
-  require 0 <= count <= values.size
-  claim kind_of_all(values, count) == kind_by_the_rule(values[..count])
-
-  if count > 0 { adding_follows_the_rule(values, count - 1) }
-}
-
-// Merging two sums gives what the rule says of all their values.
-pub proof fn merging_follows_the_rule(a: [F64], b: [F64]) {
-  claim kind_of_sum(kind_by_the_rule(a), kind_by_the_rule(b)) == kind_by_the_rule(a + b)
-}
-
 // Subtracting a sum counts each of its infinities as the opposite one.
 pub proof fn negating_follows_the_rule(values: [F64]) {
   claim kind_of_negation(kind_by_the_rule(values)) == kind_by_the_rule(values.map(value => -value))

@@ -34,9 +34,7 @@ pub fn sums_have_the_same_bits(a: [F64], b: [F64]) -> Bool {
   claim if is_permutation(a, b) { result }
 
   (first, second) = (sum(a), sum(b))
-  proof if is_permutation(a, b) {
-    tally.only_one_total_is_right(first, second, Held.of_all(a).units, Held.of_all(a).kind)
-  }
+  proof if is_permutation(a, b) { tally.only_one_total_is_right(first, second, Held.of_all(a)) }
 
   first.bits() == second.bits()
 }

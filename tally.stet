@@ -3,9 +3,9 @@
 part proofs/tally
 
 import ./bins { Bins }
-import ./doubles { units_in_all, units_in_finite }
+import ./doubles
 import ./held { Held, held_between, held_in_strips, listed }
-import ./kind { Kind, kind_of, kind_of_all, kind_of_negation, kind_of_sum }
+import ./kind { Kind, kind_of, kind_of_negation, kind_of_sum }
 import ./limbs { PlainLimbs }
 import ./rounding
 import ./window { Base, max_block }
@@ -41,14 +41,13 @@ pub type Tally {
 pub spec fn Tally.held(self) -> Held { Held { units: @units.value(), kind: @kind } }
 
 pub inline fn Tally.new() -> Tally {
-  claim result.units.value() == 0 and result.kind == :finite
+  claim result.held() == Held.nothing()
 
   Tally { units: PlainLimbs.zero(), kind: :finite }
 }
 
 pub fn Tally.add(edit self, value: F64) {
-  claim @units.value() == (old @units).value() + units_in_finite(value)
-  claim @kind == kind_of_sum(old @kind, kind_of(value))
+  claim @held() == (old self).held().plus(Held.of(value))
   claim @is_used
   claim never allocates
   claim never panics except [limbs.out_of_range]
@@ -125,7 +124,7 @@ inline fn Tally.add_run(edit self, values: [F64], start: Size, end: Size) -> Boo
   require start <= end <= values.size, end - start <= max_block
   claim @held() == (old self).held().plus(held_between(values, start, end))
 
-  proof held.block_is_a_run(values[start..end], end - start, values, start)
+  proof held.block_is_a_run(values[start..end], values, start)
   @add_block(values[start..end], true)
 }
 
@@ -153,10 +152,14 @@ pub inline fn Tally.add_computed(edit self, count: Size, value_at: pure fn(Size)
     invariant @held() == (old self).held().plus(held_between(values, 0, first))
 
     size = min(count - first, computed_block)
-    for k in 0..size { block[k] = value_at(first + k) }
+    for k in 0..size {
+      invariant every at in 0..k { identical(block[at], values[first + at]) }
+
+      block[k] = value_at(first + k)
+    }
 
     _ = @add_block(block[..size], false)
-    proof held.block_is_a_run(block[..size], size, values, first)
+    proof held.block_is_a_run(block[..size], values, first)
     proof held.runs_join(values, 0, first, first + size)
   }
 }
@@ -181,7 +184,7 @@ inline fn Tally.add_computed_strips(
 
     gather(edit block, length, done, value_at)
     fitted = @add_block(block, false)
-    proof held.block_is_a_run(block, computed_block, block, 0)
+    proof held.run_is_a_list(block)
     proof held.pieces_join(values, computed_strips, length, done, done + computed_piece)
     done += computed_piece
     if not fitted and not last_fitted and binned_end(computed_strips, length, done) is some(end) {
@@ -231,9 +234,9 @@ inline fn binned_end(strips: Size, length: Size, done: Size) -> Size? {
 // Returns whether the values fitted a window. They're added either way.
 pub fn Tally.add_block(edit self, block: [F64], reads_ahead: Bool) -> Bool {
   require block.size <= max_block
-  claim @units.value() == (old @units).value() + units_in_all(block, block.size)
-  claim @kind == kind_of_sum(old @kind, kind_of_all(block, block.size))
+  claim @held() == (old self).held().plus(Held.of_all(block))
 
+  proof held.block_is_a_list(block, block.size)
   subtotal = window.subtotal(block, @last_base, reads_ahead) else {
     @last_base = none
     @add_each(block)
@@ -247,10 +250,15 @@ pub fn Tally.add_block(edit self, block: [F64], reads_ahead: Bool) -> Bool {
 }
 
 fn Tally.add_each(edit self, values: [F64]) {
-  claim @units.value() == (old @units).value() + units_in_all(values, values.size)
-  claim @kind == kind_of_sum(old @kind, kind_of_all(values, values.size))
+  claim @held() == (old self).held().plus(Held.of_all(values))
 
-  for value in values { @add(value) }
+  for at, value in values {
+    invariant @held() == (old self).held().plus(held_between(values, 0, at))
+
+    @add(value)
+  }
+
+  proof held.run_is_a_list(values)
 }
 
 // Adds the values from `start` to `end` of each strip.
@@ -290,14 +298,13 @@ fn Tally.add_binned(
 }
 
 spec fn Tally.held_with(self, even: Bins, odd: Bins) -> Held {
-  Held { units: @units.value() + even.units() + odd.units(), kind: @kind }
+  @held().plus(even.held()).plus(odd.held())
 }
 
 inline fn Tally.add_through(edit self, edit through: Bins, value: F64) {
   require @is_used
-  claim @units.value() + through.units()
-    == (old @units).value() + (old through).units() + units_in_finite(value)
-  claim @kind == kind_of_sum(old @kind, kind_of(value))
+  claim @held().plus(through.held())
+    == (old self).held().plus((old through).held()).plus(Held.of(value))
   claim @is_used
 
   if not through.try_add(value) {
@@ -307,8 +314,7 @@ inline fn Tally.add_through(edit self, edit through: Bins, value: F64) {
 }
 
 pub fn Tally.merge(edit self, other: Tally) {
-  claim @units.value() == (old @units).value() + other.units.value()
-  claim @kind == kind_of_sum(old @kind, other.kind)
+  claim @held() == (old self).held().plus(other.held())
   claim never allocates
   claim never panics except [limbs.out_of_range]
 
@@ -318,8 +324,7 @@ pub fn Tally.merge(edit self, other: Tally) {
 }
 
 pub fn Tally.subtract(edit self, other: Tally) {
-  claim @units.value() == (old @units).value() - other.units.value()
-  claim @kind == kind_of_sum(old @kind, kind_of_negation(other.kind))
+  claim @held() == (old self).held().plus(other.held().negated())
   claim never allocates
   claim never panics except [limbs.out_of_range]
 
@@ -329,7 +334,7 @@ pub fn Tally.subtract(edit self, other: Tally) {
 }
 
 pub fn Tally.total(self) -> F64 {
-  claim is_total_of(result, @units.value(), @kind)
+  claim is_total_of(result, @held())
   claim never allocates
   claim never panics except [limbs.out_of_range]
 
@@ -339,7 +344,9 @@ pub fn Tally.total(self) -> F64 {
 // Returns the total of just this block. If it fits a window, that needs no row of limbs.
 pub fn total_of_block(block: [F64], reads_ahead: Bool) -> F64 {
   require block.size <= max_block
-  claim is_total_of(result, units_in_all(block, block.size), kind_of_all(block, block.size))
+  claim is_total_of(result, Held.of_all(block))
+
+  proof held.block_is_a_list(block, block.size)
 
   // A column of land needs no window. Counting is faster than searching, in so few values.
   if block.first() == 0.0 and block.count(value => value != 0.0) == 0 {
@@ -356,19 +363,21 @@ pub fn total_of_block(block: [F64], reads_ahead: Bool) -> F64 {
   tally.total()
 }
 
-// Whether this is the right total for values of this kind, whose finite ones have so many units.
-pub spec fn is_total_of(total: F64, units: Int, sum_kind: Kind) -> Bool {
-  if sum_kind == :finite {
-    rounding.rounds_to(units, total.bits())
+// Whether this is the right total for what a sum holds.
+pub spec fn is_total_of(total: F64, exact: Held) -> Bool {
+  if exact.kind == :finite {
+    rounding.rounds_to(exact.units, total.bits())
   } else {
-    kind_of(total) == sum_kind and (sum_kind != :nan or total.bits() == F64.nan().bits())
+    kind_of(total) == exact.kind and (exact.kind != :nan or total.bits() == F64.nan().bits())
   }
 }
 
 // That leaves no choice, so equal sums have equal bits.
-pub proof fn only_one_total_is_right(a: F64, b: F64, units: Int, sum_kind: Kind) {
-  require is_total_of(a, units, sum_kind), is_total_of(b, units, sum_kind)
+pub proof fn only_one_total_is_right(a: F64, b: F64, exact: Held) {
+  require is_total_of(a, exact), is_total_of(b, exact)
   claim a.bits() == b.bits()
 
-  if sum_kind == :finite { rounding.only_one_double_is_right(units, a.bits(), b.bits()) }
+  if exact.kind == :finite {
+    rounding.only_one_double_is_right(exact.units, a.bits(), b.bits())
+  }
 }

@@ -160,7 +160,7 @@ fn digits_of_one() -> Digits {
 
 // Whether this is the right total for a sum that's held in fine units.
 internal spec fn is_wide_total_of(total: F64, exact: Held) -> Bool {
-  if exact.kind != :finite { return is_total_of(total, 0, exact.kind) }
+  if exact.kind != :finite { return is_total_of(total, exact) }
 
   sign = if exact.units < 0 { 1 << 63 } else { 0 }
   is_nearest_ratio(exact.units.abs(), 1 << units_shift, total.bits() - sign)

@@ -8,11 +8,12 @@ proof fn plain_multiples_fit(plain: Accumulator, factor: F64) {
   claim limbs.has_room_for(exact / (1 << units_shift), limbs.wide_top)
 
   limbs.lower_is_bounded(plain.tally.units, limbs.plain_top)
+  held.block_is_a_list(plain.batch, plain.waiting)
   doubles.sums_are_bounded(plain.batch, plain.waiting)
   doubles.units_are_bounded(factor)
-  prove plain.units().abs() <= 1 << 2174
-  small_products_fit(plain.units(), units_in_finite(factor))
-  prove exact == plain.units() * units_in_finite(factor) * (1 << units_shift)
+  prove plain.held().units.abs() <= 1 << 2174
+  small_products_fit(plain.held().units, units_in_finite(factor))
+  prove exact == plain.held().units * units_in_finite(factor) * (1 << units_shift)
 }
 
 proof fn small_products_fit(units: Int, factor: Int) {
