@@ -5,8 +5,8 @@ pub module
 
 must only panic explicitly
 
-part products, wide_accumulator, either_sum, signs, quotients, multiples
-part proofs/exact_sum, proofs/multiples
+part shares, products, wide_accumulator, either_sum, signs, quotients, multiples
+part proofs/shares, proofs/multiples
 
 import parallel
 import ./doubles { units_in_finite, units_shift, with_sign }
@@ -16,14 +16,6 @@ import ./limbs { WideLimbs }
 import ./ratio_rounding { Digits, infinity_bits, is_nearest_ratio }
 import ./tally { Tally, is_total_of }
 import ./window { max_block }
-
-// A thread takes at least this many values at a time, so that emptying its bins costs little.
-const min_share = 1 << 17
-
-// This keeps a large machine busy, and bounds the memory for accumulators that wait to be merged.
-const max_shares = 512
-
-type Shares = Int where 1 <= it <= max_shares
 
 // Values that come one at a time wait until there are this many, and then go in as a block.
 const batch_size = 80
@@ -44,20 +36,17 @@ pub fn sum(values: [F64]) -> F64 {
 pub fn accumulate(values: [F64]) -> Accumulator {
   claim result.held() == Held.of_all(values)
 
-  if values.size < 2 * min_share {
-    var own = Accumulator.new()
-    own.add_all(values)
-    return own
+  if values.size < batch_size {
+    var few = Accumulator.new()
+    few.add_all(values)
+    return few
   }
 
-  shares = shares_for(values.size)
-  size = values.size.ceil_div(shares)
-  filled = parallel.filled_by(shares, share => {
-    tally_of(values[start_of(share, size, values.size)..start_of(share + 1, size, values.size)])
+  tally = sum_in_shares(values.size, shares_for(values.size), (start, end) => {
+    tally_of(values[start..end])
   })
 
-  proof shares_cover(filled, shares, size, values)
-  merged(filled)
+  Accumulator { tally }
 }
 
 // Adds `value_at(i)` for each i in `0..count`, on all cores, without making a list of them.
@@ -82,26 +71,14 @@ fn accumulate_many(count: Size, shares: Shares, value_at: pure fn(Size) -> F64) 
   spec values = listed(0, count, value_at)
   claim result.held() == Held.of_all(values)
 
-  if shares == 1 { return Accumulator { tally: tally_by(0, count, value_at) } }
-
-  size = count.ceil_div(shares)
-  filled = parallel.filled_by(shares, share => {
-    tally_by(start_of(share, size, count), start_of(share + 1, size, count), value_at)
-  })
-
-  prove every share in 0..shares {
-    own = listed(start_of(share, size, count), start_of(share + 1, size, count), value_at)
-    identical(own, share_of(values, share, size))
+  prove every start in 0..=count, end in start..=count {
+    identical(listed(start, end, value_at), values[start..end])
   }
 
-  proof shares_cover(filled, shares, size, values)
-  merged(filled)
+  tally = sum_in_shares(count, shares, (start, end) => { tally_by(start, end, value_at) })
+
+  Accumulator { tally }
 }
-
-fn shares_for(count: Size) -> Shares { (count / min_share).clamp(1, max_shares) }
-
-// Where a share starts, which is also where the one before it ends.
-inline fn start_of(share: Size, size: Size, count: Size) -> Size { min(share * size, count) }
 
 inline fn tally_of(values: [F64]) -> Tally {
   claim result.held() == Held.of_all(values)
@@ -122,14 +99,6 @@ internal inline fn tally_by(start: Size, end: Size, value_at: pure fn(Size) -> F
   var own = Tally.new()
   own.add_computed(end - start, at => value_at(start + at))
   own
-}
-
-fn merged(filled: [Tally]) -> Accumulator {
-  claim result.held() == held_by_all(filled, filled.size)
-
-  var whole = Tally.new()
-  for own in filled { whole.merge(own) }
-  Accumulator { tally: whole }
 }
 
 // The exact sum of any doubles. It's a plain value of about 1.2 KB, with nothing on the heap.

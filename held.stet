@@ -94,10 +94,6 @@ pub proof fn lists_join(a: [F64], b: [F64]) {
   claim Held.of_all(a + b) == Held.of_all(a).plus(Held.of_all(b))
 }
 
-pub proof fn pairs_join(a: [(F64, F64)], b: [(F64, F64)]) {
-  claim Held.of_products(a + b) == Held.of_products(a).plus(Held.of_products(b))
-}
-
 pub proof fn one_more_pair(pairs: [(F64, F64)], at: Int) {
   require 0 <= at < pairs.size
   claim Held.of_products(pairs[..at + 1])

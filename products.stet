@@ -42,29 +42,11 @@ pub fn accumulate_products_by(
   spec pairs = listed_pairs(0, count, pair_at)
   claim result.held() == Held.of_products(pairs)
 
-  shares = shares_for(count)
-  if shares == 1 { return products_by(0, count, pair_at) }
-
-  size = count.ceil_div(shares)
-  filled = parallel.filled_by(shares, share => {
-    products_by(start_of(share, size, count), start_of(share + 1, size, count), pair_at)
-  })
-
-  prove every share in 0..shares {
-    own = listed_pairs(start_of(share, size, count), start_of(share + 1, size, count), pair_at)
-    identical(own, share_of(pairs, share, size))
+  prove every start in 0..=count, end in start..=count {
+    identical(listed_pairs(start, end, pair_at), pairs[start..end])
   }
 
-  proof shares_cover_pairs(filled, shares, size, pairs)
-  merged_products(filled)
-}
-
-fn merged_products(filled: [WideAccumulator]) -> WideAccumulator {
-  claim result.held() == products_in_all(filled, filled.size)
-
-  var whole = WideAccumulator.new()
-  for own in filled { whole.merge(own) }
-  whole
+  sum_in_shares(count, shares_for(count), (start, end) => { products_by(start, end, pair_at) })
 }
 
 // A caller's function may allocate, so the claim that this doesn't is in proved.stet.
