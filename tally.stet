@@ -87,7 +87,7 @@ inline fn Tally.add_list_strips(edit self, values: [F64], length: Size) {
 
   spec cut = values[..list_strips * length]
   proof held.strips_cover(cut, list_strips, length)
-  var done: Size = 0, last_fitted = true
+  var done: Size = 0, misses = Misses {}
   while done < length {
     invariant done <= length and done % list_piece == 0
     invariant @held() == (old self).held().plus(held_in_strips(cut, list_strips, length, 0, done))
@@ -95,13 +95,11 @@ inline fn Tally.add_list_strips(edit self, values: [F64], length: Size) {
     fitted = @add_list_pieces(values[..list_strips * length], length, done)
     proof held.pieces_join(cut, list_strips, length, done, done + list_piece)
     done += list_piece
-    if not fitted and not last_fitted and binned_end(list_strips, length, done) is some(end) {
+    if misses.binned_end(fitted, list_strips, length, done) is some(end) {
       @add_binned(list_strips, length, done, end, at => read_ahead(values, at))
       proof held.pieces_join(cut, list_strips, length, done, end)
       done = end
     }
-
-    last_fitted = fitted
   }
 }
 
@@ -165,6 +163,7 @@ pub inline fn Tally.add_computed(edit self, count: Size, value_at: pure fn(Size)
 }
 
 // Does what `add_list_strips` does, but first gathers the next piece of every strip into one block.
+// A list has a loop of its own so that its values are added where they lie, with no copy.
 inline fn Tally.add_computed_strips(
   edit self,
   edit block: [F64; computed_block],
@@ -176,7 +175,7 @@ inline fn Tally.add_computed_strips(
   claim @held() == (old self).held().plus(held_between(values, 0, values.size))
 
   proof held.strips_cover(values, computed_strips, length)
-  var done: Size = 0, last_fitted = true
+  var done: Size = 0, misses = Misses {}
   while done < length {
     invariant done <= length and done % computed_piece == 0
     invariant @held()
@@ -187,13 +186,11 @@ inline fn Tally.add_computed_strips(
     proof held.run_is_a_list(block)
     proof held.pieces_join(values, computed_strips, length, done, done + computed_piece)
     done += computed_piece
-    if not fitted and not last_fitted and binned_end(computed_strips, length, done) is some(end) {
+    if misses.binned_end(fitted, computed_strips, length, done) is some(end) {
       @add_binned(computed_strips, length, done, end, value_at)
       proof held.pieces_join(values, computed_strips, length, done, end)
       done = end
     }
-
-    last_fitted = fitted
   }
 }
 
@@ -225,9 +222,21 @@ inline fn strip_length(count: Size, strips: Size, piece: Size) -> Size {
   if count < min_long_run { 0 } else { count / (strips * piece) * piece }
 }
 
-// Returns how far along each strip to use bins, or none if too few values are left for them.
-inline fn binned_end(strips: Size, length: Size, done: Size) -> Size? {
-  if (length - done) * strips < min_long_run { return none }
+// Decides when a long run turns to bins, which is once two steps in a row have missed windows.
+type Misses { last_fitted: Bool = true }
+
+// Notes whether a step fitted windows. Returns how far along each strip to use bins, or none if
+// it's too soon for them, or too few values are left.
+inline fn Misses.binned_end(
+  edit self,
+  fitted: Bool,
+  strips: Size,
+  length: Size,
+  done: Size,
+) -> Size? {
+  keeps_missing = not fitted and not @last_fitted
+  @last_fitted = fitted
+  if not keeps_missing or (length - done) * strips < min_long_run { return none }
   min(done + max_binned_run / strips, length)
 }
 
