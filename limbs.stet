@@ -1,4 +1,4 @@
-// A signed integer that's wide enough for any sum of doubles, or of their products, held as a row
+// A signed integer that's large enough for any sum of doubles, or of their products, held as a row
 // of limbs.
 //
 // Limb i counts in steps of 2^(32 i), but has 64 bits to do it in. The spare bits let an addition
@@ -10,8 +10,8 @@ import ./doubles
 
 pub const limb_bits = 32
 
-// The index of the top limb, in a row for doubles and in one for their products. Additions reach
-// the limbs below it, and it only receives carries.
+// The index of the top limb, in a plain row, which is for doubles, and in a wide one, which is for
+// their products. Additions reach the limbs below it, and it only receives carries.
 pub const plain_top = 66
 pub const wide_top = 132
 
@@ -65,14 +65,14 @@ pub fn Limbs.add(edit self, addend: Addend, shift: Shift<top>) {
   @pending += 1
 }
 
-// Adds wide * 2^shift, in three pieces.
-pub inline fn Limbs.add_wide(edit self, wide: i128, shift: Shift<top>) {
-  require -(1 << 53) < wide >> (2 * limb_bits) < 1 << 53, shift < (top - 3) * limb_bits
-  claim @value() == (old self).value() + wide * (1 << shift)
+// Adds number * 2^shift, in three pieces.
+pub inline fn Limbs.add_i128(edit self, number: i128, shift: Shift<top>) {
+  require -(1 << 53) < number >> (2 * limb_bits) < 1 << 53, shift < (top - 3) * limb_bits
+  claim @value() == (old self).value() + number * (1 << shift)
 
-  low = Int(wide & limb_mask)
-  middle = Int((wide >> limb_bits) & limb_mask)
-  high = Int(wide >> (2 * limb_bits))
+  low = Int(number & limb_mask)
+  middle = Int((number >> limb_bits) & limb_mask)
+  high = Int(number >> (2 * limb_bits))
   @add(low, shift)
   @add(middle, shift + limb_bits)
   @add(high, shift + 2 * limb_bits)
@@ -124,7 +124,7 @@ pub fn widened(plain: PlainLimbs) -> WideLimbs {
     invariant wide.value() == value_below(plain.row, at) * (1 << doubles.units_shift)
 
     proof shift_of_sum(at * limb_bits, doubles.units_shift)
-    if limb != 0 { wide.add_wide(limb, at * limb_bits + doubles.units_shift) }
+    if limb != 0 { wide.add_i128(limb, at * limb_bits + doubles.units_shift) }
   }
 
   wide

@@ -105,7 +105,7 @@ test "there's room for 2^75 of the largest double, and beyond that it panics" {
 test "wide limbs have room for 2^89 of the largest product, and beyond that they panic" {
   sign = each(1, -1)
   var limbs = WideLimbs.zero()
-  limbs.add_wide(i128(sign * max_addend) * max_addend, 2 * 2045)
+  limbs.add_i128(i128(sign * max_addend) * max_addend, 2 * 2045)
   for _ in 0..89 { limbs.merge(copy limbs) }
   expect limbs.integer() == Integer.from_int(sign * max_addend).mul_int(max_addend).shl(4090 + 89)
 

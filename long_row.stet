@@ -44,18 +44,18 @@ pub fn multiplied(wide: WideLimbs, significand: Addend, position: Int) -> WideLi
 
     proof shift_of_sum(at * limb_bits, shift)  // Every limb moves up by the same shift.
     if limb != 0 {
-      long.add_wide(i128(limb) * significand, at * limb_bits + shift)
+      long.add_i128(i128(limb) * significand, at * limb_bits + shift)
     }
   }
 
   long.settle()
   proof shift_of_sum(position, extra_below * limb_bits - doubles.units_shift)
   proof extra_bits_cancel(exact, long.value())
-  narrowed(long)
+  shortened(long)
 }
 
 // Returns the wide row that a long one stands for.
-fn narrowed(long: Limbs<long_top>) -> WideLimbs fails DoesNotFit {
+fn shortened(long: Limbs<long_top>) -> WideLimbs fails DoesNotFit {
   proved require is_settled(long.row)
   claim if succeeds { result.value() * weight(extra_below) == long.value() }
   claim if fails :too_fine { long.value() % weight(extra_below) != 0 }

@@ -125,9 +125,9 @@ fn bits_from(digits: Row, position: Int) -> Significand {
 
   at = position / limb_bits
   proof three_digits_are_enough(digits, at, position % limb_bits)
-  var window = i128(0)
-  for k in 0..3 { window += i128(u32(digits[at + k])) << (k * limb_bits) }
-  u64((window >> (position % limb_bits)) & ((1 << significand_bits) - 1))
+  var three_digits = i128(0)
+  for k in 0..3 { three_digits += i128(u32(digits[at + k])) << (k * limb_bits) }
+  u64((three_digits >> (position % limb_bits)) & ((1 << significand_bits) - 1))
 }
 
 fn has_bits_below(digits: Row, position: Int) -> Bool {

@@ -254,7 +254,7 @@ pub fn Tally.add_block(edit self, block: [F64], reads_ahead: Bool) -> Bool {
 
   @is_used = true
   @last_base = subtotal.base
-  @units.add_wide(subtotal.scaled, subtotal.base)
+  @units.add_i128(subtotal.scaled, subtotal.base)
   true
 }
 

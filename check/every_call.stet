@@ -10,8 +10,8 @@ const bands = 5
 const widths = [1, 3, 7, 8, 9, 17, 75, 79, 80, 81, 129, 1023, 1024, 1025, 4095, 4096, 5000]
 
 // Prints the total, then the total of what that rounded off, and so on. That shows every bit.
-fn print_held(name: Str, held: Accumulator) {
-  var rest = copy held, line = "{name}:"
+fn print_sum(name: Str, unrounded: Accumulator) {
+  var rest = copy unrounded, line = "{name}:"
   loop {
     total = rest.total()
     line.add(" {total.bits()}")
@@ -38,21 +38,21 @@ fn computed(values: [F64]) -> Accumulator { exact_sum.accumulate_by(values.size,
 
 fn print_whole(values: [F64]) {
   Console.print("sum: {exact_sum.sum(values).bits()}")
-  print_held("accumulate", exact_sum.accumulate(values))
-  print_held("accumulate_by", computed(values))
-  print_held("add", on_own_threads(values, (edit own, band) => {
+  print_sum("accumulate", exact_sum.accumulate(values))
+  print_sum("accumulate_by", computed(values))
+  print_sum("add", on_own_threads(values, (edit own, band) => {
     for value in band { own.add(value) }
   }))
 
   for width in widths {
-    print_held("add_all {width}", on_own_threads(values, (edit own, band) => {
+    print_sum("add_all {width}", on_own_threads(values, (edit own, band) => {
       for row in band.chunks(width) { own.add_all(row) }
     }))
   }
 
   var taken = Accumulator.new()
   taken.subtract(exact_sum.accumulate_by(values.size, at => -values[at]))
-  print_held("subtract", taken)
+  print_sum("subtract", taken)
 }
 
 // A short sum is rounded in its own way, so this totals the first few columns of each width.

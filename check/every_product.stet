@@ -9,18 +9,19 @@ const bands = 5
 
 // Prints a sum's total and sign, its quotients with a plain sum, and the sign of its difference
 // from another. That last is only zero if every bit is the same.
-fn print_held(name: Str, held: WideAccumulator, left: [F64], other: WideAccumulator) {
+fn print_sum(name: Str, unrounded: WideAccumulator, left: [F64], other: WideAccumulator) {
   weight = exact_sum.accumulate(left)
-  var difference = copy held
+  var difference = copy unrounded
   difference.subtract(other)
-  quotients = "{held.divided_by(weight).bits()} {weight.divided_by(held).bits()}"
-  Console.print("{name}: {held.total().bits()} {held.sign()} {quotients} {difference.sign()}")
+  quotients = "{unrounded.divided_by(weight).bits()} {weight.divided_by(unrounded).bits()}"
+  total = unrounded.total().bits()
+  Console.print("{name}: {total} {unrounded.sign()} {quotients} {difference.sign()}")
 }
 
 // Returns a multiple's total and its quotient by the original, or else why it was refused.
-fn described_multiple(held: WideAccumulator, factor: F64) -> Text {
-  multiple = held.multiplied_by(factor) catch e { return e.name }
-  "{multiple.total().bits()} {multiple.divided_by(held).bits()}"
+fn described_multiple(unrounded: WideAccumulator, factor: F64) -> Text {
+  multiple = unrounded.multiplied_by(factor) catch e { return e.name }
+  "{multiple.total().bits()} {multiple.divided_by(unrounded).bits()}"
 }
 
 fn on_own_threads(
@@ -47,22 +48,22 @@ fn main() {
   for at in reverse 0..left.size { plain.add_product(right[at], left[at]) }
 
   Console.print("sum_products: {exact_sum.sum_products(left, right).bits()}")
-  print_held("accumulate_products", exact_sum.accumulate_products(left, right), left, plain)
+  print_sum("accumulate_products", exact_sum.accumulate_products(left, right), left, plain)
 
   computed = exact_sum.accumulate_products_by(left.size, at => (left[at], right[at]))
-  print_held("accumulate_products_by", computed, left, plain)
+  print_sum("accumulate_products_by", computed, left, plain)
 
   by_pairs = on_own_threads(left.size, (edit own, start, end) => {
     for at in start..end { own.add_product(left[at], right[at]) }
   })
 
-  print_held("add_product", by_pairs, left, plain)
+  print_sum("add_product", by_pairs, left, plain)
 
   by_lists = on_own_threads(left.size, (edit own, start, end) => {
     own.add_products(left[start..end], right[start..end]) catch _ { panic("the lists are as long") }
   })
 
-  print_held("add_products", by_lists, left, plain)
+  print_sum("add_products", by_lists, left, plain)
 
   for factor in [-1.0, 4.1e6, 0.1, -1e-300, 1e300] {
     of_values = exact_sum.accumulate(left).multiplied_by(factor).total().bits()

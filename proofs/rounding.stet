@@ -74,14 +74,15 @@ proof fn divides_row(digits: Row, at: Int, offset: Int) {
 proof fn three_digits_are_enough(digits: Row, at: Int, offset: Int) {
   require is_magnitude(digits), 0 <= at <= top - 3, 0 <= offset < limb_bits
 
-  spec window = digits[at] + digits[at + 1] * (1 << 32) + digits[at + 2] * (1 << 64)
+  spec three_digits = digits[at] + digits[at + 1] * (1 << 32) + digits[at + 2] * (1 << 64)
   claim (number_in(digits) / (1 << (at * limb_bits + offset))) % (1 << 53)
-    == (window / (1 << offset)) % (1 << 53)
+    == (three_digits / (1 << offset)) % (1 << 53)
 
   divides_row(digits, at, offset)
   upper_is_not_negative(digits, at + 3)
-  prove upper(digits, at) == window + upper(digits, at + 3) * (1 << 96)
-  prove (upper(digits, at) / (1 << offset)) % (1 << 53) == (window / (1 << offset)) % (1 << 53) by {
+  prove upper(digits, at) == three_digits + upper(digits, at + 3) * (1 << 96)
+  prove (upper(digits, at) / (1 << offset)) % (1 << 53)
+      == (three_digits / (1 << offset)) % (1 << 53) by {
     cases offset
   }
 }

@@ -52,9 +52,9 @@ def text_of(totals):
 
 
 def expected_lines(values):
-    held = list(totals_of(values))
+    every_bit = list(totals_of(values))
     calls = ["accumulate", "accumulate_by", "add", *(f"add_all {n}" for n in WIDTHS), "subtract"]
-    lines = [f"sum: {text_of(held[:1])}"] + [f"{call}: {text_of(held)}" for call in calls]
+    lines = [f"sum: {text_of(every_bit[:1])}"] + [f"{call}: {text_of(every_bit)}" for call in calls]
     for width in WIDTHS:
         totals = text_of(next(totals_of(values[at * width:(at + 1) * width])) for at in range(20))
         lines += [f"columns by {call} {width}: {totals}" for call in ["sum", "accumulate_by"]]

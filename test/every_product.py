@@ -49,9 +49,9 @@ def expected_lines(pairs):
     total = bits_of_quotient(heat, 2**2148)
     sign = "positive" if heat > 0 else "negative"
     quotients = f"{bits_of_quotient(heat, weight)} {bits_of_quotient(weight, heat)}"
-    held = [f"{call}: {total} {sign} {quotients} zero" for call in CALLS]
+    sums = [f"{call}: {total} {sign} {quotients} zero" for call in CALLS]
     multiples = [multiples_line(heat, weight, factor) for factor in FACTORS]
-    return [f"sum_products: {total}"] + held + multiples
+    return [f"sum_products: {total}"] + sums + multiples
 
 
 def factors_of(pairs):

@@ -6,7 +6,7 @@ set -e
 folder=$(mktemp -d)
 trap 'rm -r "$folder"' EXIT
 stet build demo/main.stet -o "$folder/demo"
-stet build demo/main.stet --no-avx512 -o "$folder/narrow"
+stet build demo/main.stet --no-avx512 -o "$folder/no_avx512"
 
 # Python's math.fsum gives this for the same cells. A double is printed with enough digits to tell
 # it from every other.
@@ -23,4 +23,4 @@ check() {
 }
 
 for cores in 1 2 3 4 7; do check demo "$cores"; done
-check narrow 4
+check no_avx512 4

@@ -18,7 +18,8 @@ def shown(*expressions):
 
 def edited(start, *calls):
     """Returns statements that make these calls on a sum, and then print its total."""
-    return [f"var held = {start}", *(f"held.{call}" for call in calls), *shown("held.total()")]
+    edits = [f"budget.{call}" for call in calls]
+    return [f"var budget = {start}", *edits, *shown("budget.total()")]
 
 
 def program(statements):
@@ -38,14 +39,14 @@ def budgets():
         "exact_sum.accumulate_products([1e300, 1e-300], [1e300, 1e-300])",
         "subtract(exact_sum.accumulate_products([1e300], [1e300]))",
     )
-    leak += shown("held.total().bits()", "held.sign()")
+    leak += shown("budget.total().bits()", "budget.sign()")
     yield "a leak that's too small for any double", program(leak), ["0", "0", "positive"]
 
     huge = edited(
         "exact_sum.accumulate_products([1.0.ldexp(1000)], [1.0.ldexp(1000)])"
         ".multiplied_by(1.0.ldexp(136))",
-        "merge(copy held)",
-        "merge(copy held)",
+        "merge(copy budget)",
+        "merge(copy budget)",
     )
     panic = "an exact sum is over 2^89 times the largest product"
     yield "a sum that's past its room", program(huge), [], panic
@@ -117,7 +118,7 @@ def every_call():
     together, all_printed = [], []
     for at, (name, (statements, printed)) in enumerate(CALLS.items()):
         yield name, program(statements), printed
-        together += [statement.replace("held", f"held_{at}") for statement in statements]
+        together += [statement.replace("budget", f"budget_{at}") for statement in statements]
         all_printed += printed
 
     yield "every call together", program(together), all_printed
