@@ -1,5 +1,16 @@
 // Adds doubles exactly and rounds once, so a total has the same bits for any order or number of
 // threads.
+//
+// Every finite double is a whole number of units of 2^-1074 (doubles.stet). A sum holds that number
+// in a row of limbs (limbs.stet), and notes infinities and NaN beside it (kind.stet). Threads fill
+// sums of their own, which are then merged (shares.stet), and a total is rounded from the limbs
+// (rounding.stet). Claims say what a sum holds with `Held` (held.stet).
+//
+// Values reach the limbs in one of three ways, which tally.stet chooses among. A block of them
+// usually goes through a pair of limbs in vector registers (window.stet). One that doesn't fit
+// there goes in a value at a time, and a long run of those goes through bins (bins.stet).
+//
+// This file has the calls that add and total plain values. Its parts have the other public calls.
 
 pub module
 

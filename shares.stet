@@ -15,7 +15,8 @@ fn shares_for(count: Size) -> Shares { (count / min_share).clamp(1, max_shares) 
 // Where a share starts, which is also where the one before it ends.
 inline fn start_of(share: Size, size: Size, count: Size) -> Size { min(share * size, count) }
 
-// The sum of one share, whose terms are values or pairs.
+// The sum of one share, whose terms are values or pairs. As with `ExactSum` (either_sum.stet), the
+// limbs are left to functions that aren't generic, so that callers can be released.
 trait ShareSum: Plain {
   type Term: Plain
   spec held(self) -> Held

@@ -1,4 +1,22 @@
 // Times the heat budget of a quarter-degree ocean model, in each way that a model would total it.
+// It needs 2.8 GB, all of it for the model's fields.
+//
+//     stet build bench/main.stet -o tmp/bench && tmp/bench
+//
+// On four cores of a Xeon with AVX-512, a pass over its 117 million cells takes about:
+//
+//     `sum` of the whole list                                                       24 ms
+//     `accumulate_by` of a volume times a temperature                               50 ms
+//     The model's own threads, with `add_all` for each row                          25 ms
+//     The model's own threads, with `add` for each cell                             70 ms
+//     A total for each column, by `sum`, if its cells are together                  35 ms
+//     The same by `accumulate_by` or `add`, if its cells are a level apart          75 ms
+//     The same with an accumulator for each column of a row, a level at a time     170 ms
+//     The heat by exact products                                                   400 ms
+//     The mean temperature of each column                                        1,000 ms
+//
+// The first three are about as fast as that machine can read memory. With only AVX2, each takes 20
+// to 35 ms longer. unusual.stet times values that don't take the fast way.
 
 import exact_sum { Accumulator, WideAccumulator }
 import parallel

@@ -1,4 +1,7 @@
 // Times inputs that are unlike an ocean's, on one core: tiny ones, and ones that fit no window.
+//
+// Finite values that fit no window take 2 to 3 ns each in a long run, and about 3 to 7 ns in rows
+// of 80 or more.
 
 import exact_sum { Accumulator }
 import random
