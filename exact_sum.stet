@@ -135,7 +135,6 @@ pub inline fn Accumulator.add(edit self, value: F64) {
   claim terminates
 
   @batch[@waiting] = value
-  proof held.lists_join((old @batch)[..@waiting], [value])
   if @waiting + 1 < batch_size {
     @waiting += 1
   } else {

@@ -111,8 +111,6 @@ pub proof fn block_is_a_list(values: [F64], count: Int) {
 
 pub proof fn run_is_a_list(values: [F64]) {
   claim held_between(values, 0, values.size) == Held.of_all(values)
-
-  block_is_a_run(values, values, 0)
 }
 
 pub proof fn runs_join(values: [F64], start: Int, middle: Int, end: Int) {
@@ -141,7 +139,6 @@ pub proof fn block_is_a_run(block: [F64], values: [F64], from: Int) {
   if block.size > 0 {
     last = block.size - 1
     block_is_a_run(block[..last], values, from)
-    lists_join(block[..last], [block[last]])
   }
 }
 

@@ -35,7 +35,6 @@ pub inline fn nearest_to_subtotal(subtotal: Subtotal) -> F64 {
 
   if subtotal.scaled == 0 { return 0.0 }
 
-  proof sign_stays(subtotal.scaled, subtotal.base)
   with_sign(rounded_bits_of_scaled(subtotal.scaled.abs(), subtotal.base), subtotal.scaled < 0)
 }
 

@@ -261,13 +261,7 @@ pub fn Tally.add_block(edit self, block: [F64], reads_ahead: Bool) -> Bool {
 fn Tally.add_each(edit self, values: [F64]) {
   claim @held() == (old self).held().plus(Held.of_all(values))
 
-  for at, value in values {
-    invariant @held() == (old self).held().plus(held_between(values, 0, at))
-
-    @add(value)
-  }
-
-  proof held.run_is_a_list(values)
+  for value in values { @add(value) }
 }
 
 // Adds the values from `start` to `end` of each strip.
@@ -359,7 +353,7 @@ pub fn total_of_block(block: [F64], reads_ahead: Bool) -> F64 {
 
   // A column of land needs no window. Counting is faster than searching, in so few values.
   if block.first() == 0.0 and block.count(value => value != 0.0) == 0 {
-    proof kind.zeros_keep_the_kind(block, 0, block.size)
+    proof kind.zeros_keep_the_kind(block, 0, block.size)  // Zeros of either sign are finite.
     return 0.0
   }
 

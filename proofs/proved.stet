@@ -28,7 +28,7 @@ proof fn heat_is_between(weights: [F64], values: [F64], low: F64, high: F64) {
     weight = units_in_finite(weights[last])
     value = units_in_finite(values[last])
     prove weight_in(weights) == weight_in(weights[..last]) + weight
-    mul_monotonic(units_in(low.bits()), value, weight)
+    mul_monotonic(units_in(low.bits()), value, weight)  // One step for each bound.
     mul_monotonic(value, units_in(high.bits()), weight)
   }
 }
@@ -41,7 +41,6 @@ proof fn rounding_stops_at(bound: Int, dividend: Int, divisor: Int, bits: Int) {
 
   if bits < bound {
     magnitudes_rise(bits, bound)
-    if bits + 1 < bound { magnitudes_rise(bits + 1, bound) }
     mul_monotonic(magnitude_in(bits) + magnitude_in(bits + 1), 2 * magnitude_in(bound) - 1, divisor)
   }
 

@@ -148,11 +148,6 @@ proof fn rounds_well(number: Int, position: Int, significand: Int, rounds_up: Bo
   magnitude_at(position, significand)
 }
 
-proof fn sign_stays(scaled: Int, base: Int) {
-  require base >= 0
-  claim (scaled * (1 << base) < 0) == (scaled < 0)
-}
-
 proof fn width_after_shift(magnitude: Int, width: Int, base: Int) {
   require width >= 1, base >= 0, has_width(magnitude, width)
   claim has_width(magnitude * (1 << base), base + width)
