@@ -86,8 +86,7 @@ fn accumulate_many(count: Size, shares: Shares, value_at: pure fn(Size) -> F64) 
     identical(listed(start, end, value_at), values[start..end])
   }
 
-  tally = sum_in_shares(count, shares, (start, end) => { tally_by(start, end, value_at) })
-
+  tally = sum_in_shares(count, shares, (start, end) => tally_by(start, end, value_at))
   Accumulator { tally }
 }
 

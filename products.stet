@@ -46,7 +46,7 @@ pub fn accumulate_products_by(
     identical(listed_pairs(start, end, pair_at), pairs[start..end])
   }
 
-  sum_in_shares(count, shares_for(count), (start, end) => { products_by(start, end, pair_at) })
+  sum_in_shares(count, shares_for(count), (start, end) => products_by(start, end, pair_at))
 }
 
 // A caller's function may allocate, so the claim that this doesn't is in proved.stet.

@@ -151,13 +151,13 @@ pub inline fn Tally.add_computed(edit self, count: Size, value_at: pure fn(Size)
 
     size = min(count - first, computed_block)
     for k in 0..size {
-      invariant every at in 0..k { identical(block[at], values[first + at]) }
+      invariant identical(block[..k], values[first..first + k])
 
       block[k] = value_at(first + k)
     }
 
     _ = @add_block(block[..size], false)
-    proof held.block_is_a_run(block[..size], values, first)
+    proof held.block_is_a_run(values[first..first + size], values, first)
     proof held.runs_join(values, 0, first, first + size)
   }
 }
